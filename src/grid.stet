@@ -1,0 +1,28 @@
+// A rectangle of values, for anything that's spread over the dish.
+
+// A place in a grid, counted from the top left.
+pub data Spot { x: Int, y: Int }
+
+pub fn Spot.moved(self, right: Int, down: Int) -> Spot { Spot { x: @x + right, y: @y + down } }
+
+pub type Grid<T> { pub readonly width: Size, pub readonly rows: List<List<T>> }
+  claim every row in @rows { row.size == @width }
+
+pub fn filled<T: Plain>(width: Size, height: Size, value: T) -> Grid<T> {
+  Grid { width, rows: List.filled(height, List.filled(width, value)) }
+}
+
+pub fn Grid.height(self) -> Size { @rows.size }
+
+pub fn Grid.has(self, spot: Spot) -> Bool { 0 <= spot.x < @width and 0 <= spot.y < @rows.size }
+
+pub fn Grid.at<T: Plain>(self, spot: Spot) -> T { @rows[spot.y][spot.x] }
+
+pub fn Grid.set<T: Plain>(edit self, spot: Spot, value: T) { @rows[spot.y][spot.x] = value }
+
+test "a grid changes only where it's set" {
+  var grid = filled(3, 2, 0)
+  grid.set(Spot { x: 2, y: 0 }, 7)
+  expect grid.rows == [[0, 0, 7], [0, 0, 0]]
+  expect grid.has(Spot { x: 2, y: 1 }) and not grid.has(Spot { x: 1, y: 2 })
+}

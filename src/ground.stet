@@ -1,0 +1,49 @@
+// The floor of the dish: a grid of squares, each of which is open or covered in salt. This module
+// decides what can pass from one square to another.
+import ./grid { Grid, Spot }
+
+pub type Ground { pub readonly salt: Grid<Bool> }
+
+pub fn Ground.new(width: Size, height: Size) -> Ground {
+  Ground { salt: grid.filled(width, height, false) }
+}
+
+pub fn Ground.width(self) -> Size { @salt.width }
+pub fn Ground.height(self) -> Size { @salt.height() }
+
+// Returns whether the square is inside the rim.
+pub fn Ground.has(self, square: Spot) -> Bool { @salt.has(square) }
+
+// Returns whether the square is inside the rim and free of salt.
+pub fn Ground.is_open(self, square: Spot) -> Bool { @has(square) and not @salt.at(square) }
+
+pub fn Ground.set_salt(edit self, square: Spot, is_salted: Bool) { @salt.set(square, is_salted) }
+
+// A pen is everything on one side of an unbroken line: a set of open squares with salt or the rim
+// along each outer side. Nothing is asked of the squares at its corners, so a line whose grains
+// only touch diagonally makes a pen too. The other side of the line is another pen.
+pub spec fn Ground.is_pen(self, pen: Set<Spot>) -> Bool {
+  every inside in pen {
+    @is_open(inside) and every next: Spot {
+      if (next.x - inside.x).abs() + (next.y - inside.y).abs() == 1 and @is_open(next) {
+        pen.has(next)
+      }
+    }
+  }
+}
+
+// Returns whether something on the square `from` can go straight to `to`, in one short move.
+pub fn Ground.can_pass(self, from: Spot, to: Spot) -> Bool {
+  // No move leaves a pen.
+  claim every pen: Set<Spot> {
+    if result and @is_pen(pen) and pen.has(from) { pen.has(to) }
+  }
+
+  claim if result { @is_open(to) }
+
+  if (to.x - from.x).abs() > 1 or (to.y - from.y).abs() > 1 or not @is_open(to) { return false }
+  if to.x == from.x or to.y == from.y { return true }
+
+  // A diagonal move has to go around the corner, on one side or the other.
+  @is_open(Spot { x: from.x, y: to.y }) or @is_open(Spot { x: to.x, y: from.y })
+}
