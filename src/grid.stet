@@ -12,6 +12,18 @@ pub fn filled<T: Plain>(width: Size, height: Size, value: T) -> Grid<T> {
   Grid { width, rows: List.filled(height, List.filled(width, value)) }
 }
 
+pub fn made_by<T: Plain>(width: Size, height: Size, value: fn(Spot) -> T) -> Grid<T> {
+  claim result.width == width and result.height() == height
+  claim every spot: Spot {
+    if result.has(spot) { identical(result.at(spot), value(spot)) }
+  }
+
+  Grid {
+    width,
+    rows: List.filled_by(height, y => List.filled_by(width, x => value(Spot { x, y }))),
+  }
+}
+
 pub fn Grid.height(self) -> Size { @rows.size }
 
 pub fn Grid.has(self, spot: Spot) -> Bool { 0 <= spot.x < @width and 0 <= spot.y < @rows.size }
