@@ -34,9 +34,9 @@ pub spec fn Ground.is_pen(self, pen: Set<Spot>) -> Bool {
 
 // Returns whether something on the square `from` can go straight to `to`, in one short move.
 pub fn Ground.can_pass(self, from: Spot, to: Spot) -> Bool {
-  // No move leaves a pen.
+  // No move leaves a pen or enters one.
   claim every pen: Set<Spot> {
-    if result and @is_pen(pen) and pen.has(from) { pen.has(to) }
+    if result and @is_pen(pen) and @is_open(from) { pen.has(to) == pen.has(from) }
   }
 
   claim if result { @is_open(to) }

@@ -1,0 +1,54 @@
+const floor = Ground.new(6, 6)
+
+// Returns a speck near the middle of the floor, facing right.
+fn facing_right() -> Speck {
+  Speck { at: Point { x: 10 * cell_size + 128, y: 12 * cell_size + 128 }, heading: 0 }
+}
+
+// Returns a trail that covers one row of cells.
+fn trail_along(y: Int) -> Field {
+  var trail = Field.new(floor)
+  for x in 0..24 { trail.add(Spot { x, y }, u16.max_value()) }
+  trail
+}
+
+// Returns how far a speck turns clockwise, on average over many tries.
+fn usual_turn(start: Speck, ground: Ground, trail: Field) -> Int {
+  var rng = random.new(1), total = 0
+  for _ in 0..200 {
+    var speck = start
+    speck.steer(ground, trail, edit rng)
+    total += i8.wrap(speck.heading)
+  }
+
+  (total + 100).floor_div(200)
+}
+
+test "a speck turns toward the strongest trail ahead" {
+  expect usual_turn(facing_right(), floor, trail_along(10)) == -turn_angle
+  expect usual_turn(facing_right(), floor, trail_along(12)) == 0
+  expect usual_turn(facing_right(), floor, trail_along(14)) == turn_angle
+}
+
+test "it ignores a trail that's out of reach, and any trail while it roams" {
+  expect usual_turn(facing_right(), floor, trail_along(20)) == 0
+  expect usual_turn(Speck { ..facing_right(), roaming: 5 }, floor, trail_along(14)) == 0
+}
+
+test "it always turns from salt, even where the trail leads there" (seed: u32, roaming: u8) {
+  var salted = floor, speck = Speck { ..facing_right(), roaming }, rng = random.new(seed)
+  salted.set_salt(Spot { x: 3, y: 2 }, true)
+  speck.steer(salted, trail_along(10), edit rng)
+  expect turn_angle - wobble <= speck.heading <= turn_angle + wobble
+}
+
+test "it moves into the next cell unless that's full" {
+  others = each(0..6)
+  var speck = facing_right(), crowd = field.cells_of(floor, i32(0)), rng = random.new(1)
+  (from, to) = (speck.at.cell(), speck.at.cell().moved(1, 0))
+  crowd.set(from, 1)
+  crowd.set(to, i32(others))
+  has_moved = speck.advance(floor, edit crowd, edit rng)
+  expect has_moved == (others < 4) and speck.at.cell() == if has_moved { to } else { from }
+  expect crowd.at(from) == Int(not has_moved) and crowd.at(to) == others + Int(has_moved)
+}
