@@ -1,0 +1,73 @@
+// Paints the dish. A square takes two columns of one row, and each character shows two pixels, one
+// above the other, so squares and pixels both look square.
+import extra/tui { Color, Frame, Style }
+import ./dish { Dish }
+import ./field
+import ./grid { Spot }
+
+pub const columns_per_square = 2
+
+// A pixel is this many cells wide and high.
+const pixel_size = field.square_size / 2
+
+// From bare ground to the busiest vein. Having few shades keeps down what's sent to the terminal.
+const shades: List<Color> = [
+  :rgb(10, 12, 10),
+  :rgb(26, 24, 10),
+  :rgb(46, 38, 10),
+  :rgb(70, 54, 10),
+  :rgb(98, 74, 10),
+  :rgb(128, 96, 10),
+  :rgb(158, 120, 10),
+  :rgb(186, 144, 12),
+  :rgb(210, 168, 14),
+  :rgb(230, 190, 20),
+  :rgb(244, 210, 32),
+  :rgb(252, 226, 56),
+  :rgb(255, 238, 100),
+  :rgb(255, 248, 160),
+]
+
+// This much trail is drawn halfway up the shades. The scale flattens above it, so that faint
+// branches show without the arteries all looking alike.
+const half_bright = 1800
+
+// Returns which of `count` shades to give the pixel whose top left cell this is.
+fn shade_of(dish: Dish, corner: Spot, count: Int) -> Int {
+  var total = 0
+  for down in 0..pixel_size {
+    for right in 0..pixel_size { total += dish.trail.at(corner.moved(right, down)) }
+  }
+
+  level = total / (pixel_size * pixel_size)
+  count * level / (level + half_bright)
+}
+
+fn draw_mold(edit frame: Frame, column: Int, row: Int, dish: Dish, corner: Spot) {
+  upper = shades[shade_of(dish, corner, shades.size)]
+  lower = shades[shade_of(dish, corner.moved(0, pixel_size), shades.size)]
+  if upper == lower {
+    frame.put(column, row, " ", Style { background: lower })
+  } else {
+    frame.put(column, row, "▀", Style { color: upper, background: lower })
+  }
+}
+
+fn draw_square(edit frame: Frame, column: Int, row: Int, dish: Dish, square: Spot) {
+  if not dish.ground.is_open(square) {
+    style = Style { color: :rgb(255, 255, 255), background: :rgb(176, 200, 224) }
+    return frame.put(column, row, "::", style)
+  }
+
+  corner = field.first_cell_of(square)
+  draw_mold(edit frame, column, row, dish, corner)
+  draw_mold(edit frame, column + 1, row, dish, corner.moved(pixel_size, 0))
+}
+
+pub fn draw(edit frame: Frame, dish: Dish) {
+  for y in 0..dish.ground.height() {
+    for x in 0..dish.ground.width() {
+      draw_square(edit frame, x * columns_per_square, y, dish, Spot { x, y })
+    }
+  }
+}
