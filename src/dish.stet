@@ -1,16 +1,26 @@
 // The dish and everything in it. This module knows nothing about the screen.
 import random { Rng }
 import ./field { Field, Seepage }
-import ./grid { Spot }
+import ./grid { Grid, Spot }
 import ./ground { Ground }
 import ./speck { Speck }
 
 const specks_per_square = 3
 const trail_seepage = Seepage { shared: 13, kept: 225 }
 
+// The smell of a flake carries for about five squares.
+const smell_seepage = Seepage { shared: 51, kept: 254 }
+const flake_smell = 20_000
+
+// Each speck on a flake takes a bite in each step, so one on a busy route lasts a few minutes.
+pub const bites_per_flake = 300_000
+pub type Bites = Int where 0 <= it <= bites_per_flake
+
 pub type Dish {
   pub readonly ground: Ground,
+  pub readonly oats: Grid<Bites>,  // What's left of the flake on each square.
   pub readonly trail: Field,
+  smell: Field,
   pub readonly specks: List<Speck>,
   rng: Rng,
 }
@@ -29,7 +39,13 @@ pub fn Dish.new(width: Size, height: Size, seed: Int) -> Dish {
 
   // Specks move in this order, which shouldn't favor any direction.
   rng.shuffle(edit specks)
-  Dish { ground: floor, trail: Field.new(floor), specks, rng }
+  oats = grid.filled(width, height, Bites(0))
+  Dish { ground: floor, oats, trail: Field.new(floor), smell: Field.new(floor), specks, rng }
+}
+
+// Puts a whole flake on a square. It does nothing on salt, so that it can't break a line.
+pub fn Dish.drop_oat(edit self, square: Spot) {
+  if @ground.is_open(square) { @oats.set(square, bites_per_flake) }
 }
 
 // Covers a square in salt, which kills whatever was there.
@@ -37,33 +53,86 @@ pub fn Dish.pour_salt(edit self, square: Spot) {
   claim not @ground.is_open(square)
 
   @specks.retain(speck => speck.at.square() != square)
+  @oats.set(square, 0)
   @trail.fill(square, 0)
+  @smell.fill(square, 0)
   @ground.set_salt(square, true)
 }
 
-// Returns whether these squares have no speck and no trail.
-spec fn Dish.is_sterile(self, squares: Set<Spot>) -> Bool {
+spec fn Dish.has_no_mold(self, squares: Set<Spot>) -> Bool {
   @trail.is_clean(squares) and every speck in @specks { not squares.has(speck.at.square()) }
+}
+
+spec fn Dish.has_no_oats(self, squares: Set<Spot>) -> Bool {
+  every square: Spot {
+    if squares.has(square) and @oats.has(square) { @oats.at(square) == 0 }
+  }
 }
 
 // Lets a moment pass.
 pub fn Dish.step(edit self) {
-  // Nothing crosses an unbroken line of salt, and the mold never wears the line away.
+  // No speck, trail or smell crosses an unbroken line of salt, and the line never wears away.
   claim every pen: Set<Spot> {
-    if (old @ground).is_pen(pen) and (old self).is_sterile(pen) { @is_sterile(pen) }
+    if @ground.is_pen(pen) and (old self).has_no_mold(pen) { @has_no_mold(pen) }
+  }
+
+  claim every pen: Set<Spot> {
+    if @ground.is_pen(pen) and (old self).has_no_oats(pen) and (old @smell).is_clean(pen) {
+      @smell.is_clean(pen)
+    }
   }
 
   claim @ground == old @ground
+
+  @spread_smell()
+  @move_specks()
+  @feed_specks()
+  @trail = @trail.seeped(@ground, trail_seepage)
+}
+
+fn Dish.spread_smell(edit self) {
+  claim every pen: Set<Spot> {
+    if @ground.is_pen(pen) and @has_no_oats(pen) and (old @smell).is_clean(pen) {
+      @smell.is_clean(pen)
+    }
+  }
+
+  for y, row in @oats.rows {
+    for x, bites in row {
+      if bites > 0 { @smell.fill(Spot { x, y }, flake_smell) }
+    }
+  }
+
+  @smell = @smell.seeped(@ground, smell_seepage)
+}
+
+fn Dish.move_specks(edit self) {
+  claim every pen: Set<Spot> {
+    if @ground.is_pen(pen) and (old self).has_no_mold(pen) { @has_no_mold(pen) }
+  }
 
   var crowd = field.cells_of(@ground, i32(0))
   for speck in @specks { crowd.set(speck.at.cell(), crowd.at(speck.at.cell()) + 1) }
 
   for edit speck in @specks {
-    speck.steer(@ground, @trail, edit @rng)
+    speck.steer(@ground, @trail, @smell, edit @rng)
     if speck.advance(@ground, edit crowd, edit @rng) {
       @trail.add(speck.at.cell(), speck.trail_left())
     }
   }
+}
 
-  @trail = @trail.seeped(@ground, trail_seepage)
+fn Dish.feed_specks(edit self) {
+  claim @specks.size == old @specks.size
+  claim every i in 0..@specks.size { @specks[i].at == (old @specks)[i].at }
+
+  for edit speck in @specks {
+    square = speck.at.square()
+    if @oats.at(square) > 0 {
+      @oats.set(square, @oats.at(square) - 1)
+      speck.eat()
+    } else {
+      speck.tire()
+    }
+  }
 }

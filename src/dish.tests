@@ -72,3 +72,102 @@ test "with nothing in it, the dish stays lively" {
   var dish = Dish.new(40, 22, 1)
   dish.expect_to_stay_lively(10)
 }
+
+test "with just one flake, the mold doesn't huddle on it" {
+  set_time_limit(120s)
+  var dish = with_flakes([Spot { x: 20, y: 11 }])
+  dish.expect_to_stay_lively(4)
+}
+
+fn with_flakes(flakes: [Spot]) -> Dish {
+  var dish = Dish.new(40, 22, 1)
+  for flake in flakes { dish.drop_oat(flake) }
+  dish
+}
+
+// Returns the trail on each square, averaged over this many more steps, so that only routes that
+// last stand out.
+fn Dish.traffic(edit self, steps: Int) -> Grid<Int> {
+  var totals = grid.filled(@ground.width(), @ground.height(), 0)
+  for _ in 0..20 {
+    @run(steps / 20)
+    totals = grid.made_by(totals.width, totals.height(), it => totals.at(it) + @trail_on(it))
+  }
+
+  grid.made_by(totals.width, totals.height(), it => totals.at(it) / 20)
+}
+
+// Returns whether an unbroken vein joins two squares.
+fn is_linked(traffic: Grid<Int>, from: Spot, to: Spot) -> Bool {
+  var seen = Set.of([from]), waiting: List<Spot> = [from]
+  while waiting.pop() is some(square) {
+    for i in 0..9 {
+      next = square.moved(i % 3 - 1, i / 3 - 1)
+      if traffic.has(next) and traffic.at(next) > 900 and not seen.has(next) {
+        seen.add(next)
+        waiting.push(next)
+      }
+    }
+  }
+
+  seen.has(to)
+}
+
+// Returns the traffic on the busiest square of a stretch of one column.
+fn busiest(traffic: Grid<Int>, x: Int, top: Int, bottom: Int) -> Int {
+  var most = 0
+  for y in top..=bottom { most = max(most, traffic.at(Spot { x, y })) }
+  most
+}
+
+test "an artery grows between two flakes, wherever they are, and the rest stays thin" {
+  set_time_limit(120s)
+  (fed, idle) = each((5, 16), (16, 5))
+  (west, east) = (Spot { x: 11, y: fed }, Spot { x: 28, y: fed })
+  var dish = with_flakes([west, east])
+  dish.run(400)
+  traffic = dish.traffic(400)
+  expect is_linked(traffic, west, east)
+  expect busiest(traffic, 20, fed - 3, fed + 3) > 2 * busiest(traffic, 20, idle - 3, idle + 3)
+}
+
+// Returns the traffic past either end of the next test's line of salt.
+fn detour(traffic: Grid<Int>) -> Int {
+  max(busiest(traffic, 20, 0, 5), busiest(traffic, 20, 17, 21))
+}
+
+test "an artery that's cut by salt finds a way around" {
+  set_time_limit(120s)
+  (west, east) = (Spot { x: 10, y: 11 }, Spot { x: 29, y: 11 })
+  var dish = with_flakes([west, east])
+  dish.run(800)  // Until about now, rival routes are still competing.
+  before = dish.traffic(400)
+  expect is_linked(before, west, east) and busiest(before, 20, 6, 16) > 2 * detour(before)
+
+  for y in 6..=16 { dish.pour_salt(Spot { x: 20, y }) }
+  dish.run(400)
+  after = dish.traffic(400)
+  expect is_linked(after, west, east) and detour(after) > 2 * detour(before)
+}
+
+test "a flake is eaten away, unless a ring of salt protects it" {
+  var dish = Dish.new(12, 12, 1)
+  (bare, ringed) = (Spot { x: 8, y: 8 }, Spot { x: 2, y: 2 })
+
+  // The first grain only kills the specks inside the ring.
+  dish.pour_salt(ringed)
+  dish.ground.set_salt(ringed, false)
+  for (x, y) in [(1, 2), (2, 1), (3, 2), (2, 3)] { dish.pour_salt(Spot { x, y }) }
+  for flake in [bare, ringed] { dish.oats.set(flake, 500) }
+  dish.run(300)
+  expect dish.oats.at(bare) == 0 and dish.oats.at(ringed) == 500
+  expect dish.trail_on(ringed) == 0
+}
+
+test "salt buries a flake, but a flake can't break a line of salt" {
+  square = Spot { x: 1, y: 1 }
+  var dish = with_flakes([square])
+  dish.pour_salt(square)
+  dish.drop_oat(square)
+  expect dish.oats.at(square) == 0 and not dish.ground.is_open(square)
+}

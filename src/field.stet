@@ -37,6 +37,10 @@ pub fn Field.add(edit self, cell: Spot, amount: u16) {
 
 // Sets every cell of a square.
 pub fn Field.fill(edit self, square: Spot, level: u16) {
+  claim every squares: Set<Spot> {
+    if (old self).is_clean(squares) and not squares.has(square) { @is_clean(squares) }
+  }
+
   for down in 0..square_size {
     for right in 0..square_size { @levels.set(first_cell_of(square).moved(right, down), level) }
   }

@@ -1,7 +1,7 @@
 // Paints the dish. A square takes two columns of one row, and each character shows two pixels, one
 // above the other, so squares and pixels both look square.
 import extra/tui { Color, Frame, Style }
-import ./dish { Dish }
+import ./dish { Bites, Dish, bites_per_flake }
 import ./field
 import ./grid { Spot }
 
@@ -53,10 +53,27 @@ fn draw_mold(edit frame: Frame, column: Int, row: Int, dish: Dish, corner: Spot)
   }
 }
 
+// A flake shrinks as it's eaten.
+fn flake_text(bites: Bites) -> Str {
+  if bites > bites_per_flake * 2 / 3 {
+    "()"
+  } else if bites > bites_per_flake / 3 {
+    "oo"
+  } else {
+    ".."
+  }
+}
+
 fn draw_square(edit frame: Frame, column: Int, row: Int, dish: Dish, square: Spot) {
   if not dish.ground.is_open(square) {
     style = Style { color: :rgb(255, 255, 255), background: :rgb(176, 200, 224) }
     return frame.put(column, row, "::", style)
+  }
+
+  bites = dish.oats.at(square)
+  if bites > 0 {
+    style = Style { color: :rgb(255, 236, 200), background: :rgb(190, 84, 36), bold: true }
+    return frame.put(column, row, flake_text(bites), style)
   }
 
   corner = field.first_cell_of(square)

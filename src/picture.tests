@@ -11,12 +11,15 @@ fn backgrounds(frame: Frame) -> List<Color> {
   })
 }
 
-test "salt is drawn where it lies" {
+test "salt and oats are drawn where they lie" {
   var dish = Dish.new(3, 2, 1)
   dish.pour_salt(Spot { x: 2, y: 0 })
   dish.pour_salt(Spot { x: 1, y: 1 })
-  expect picture_of(dish).text().lines() == ["    ::", "  ::"]
+  dish.drop_oat(Spot { x: 0, y: 0 })
+  expect picture_of(dish).text().lines() == ["()  ::", "  ::"]
 }
+
+expect [300_000, 150_000, 1].map(bites => flake_text(Bites(bites))) == ["()", "oo", ".."]
 
 test "a new dish is dark, and then bright veins stand out from the dark" {
   var dish = Dish.new(40, 22, 1)

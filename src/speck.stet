@@ -3,23 +3,35 @@ import random { Rng }
 import ./field { Field }
 import ./grid { Grid, Spot }
 import ./ground { Ground }
-import ./senses { Feeling, Feelings, Heading, Point, cell_size }
+import ./senses { Feeling, Feelings, Heading, Point, Touch, cell_size }
 
 const reach = 11 * cell_size / 2
 const feeler_angle = 16
 const turn_angle = 28
 const wobble = 3
+const half_turn = 128
 
 // A speck sets off to roam once in this many steps. Without roamers, the network would keep
 // tightening until it was a single vein.
 const steps_between_roams = 250
 
-// No speck joins a cell that has this many. It keeps the mold from piling into a dot, and makes a
-// busy vein wider.
+// A cell with this many specks turns away hungry ones, which keeps the mold from piling into a dot.
+// One that's fresh from a meal pushes through, but leaves no trail there.
 const full_cell = 4
 
-// A speck ignores the trail for the next `roaming` steps.
-pub type Speck { pub readonly at: Point, heading: Heading, roaming: Size = 0 }
+const faint_trail = 256
+
+// A speck has all of this when it eats, and loses half in about 80 steps.
+const full_vigor = 1536
+type Vigor = Int where 0 <= it <= full_vigor
+
+pub type Speck {
+  pub readonly at: Point,
+  heading: Heading,
+  vigor: Vigor = 0,
+  last_meal: Spot? = none,
+  roaming: Size = 0,  // It ignores trail and smell for this many more steps.
+}
 
 // Returns a speck somewhere on the square, facing any way.
 pub fn Speck.new(square: Spot, edit rng: Rng) -> Speck {
@@ -35,24 +47,44 @@ fn any_heading(edit rng: Rng) -> Heading { Heading(rng.below(256)) }
 // Returns a turn of up to `angle` to either side.
 fn any_turn(angle: Int, edit rng: Rng) -> Heading { u8.wrap(rng.between(-angle, angle)) }
 
-fn Speck.feel(self, ground: Ground, trail: Field, heading: Heading) -> Feeling {
-  match senses.touch(ground, @at, heading, reach) {
+// Returns whether the speck is still within smelling distance of its last meal.
+fn Speck.is_near_last_meal(self) -> Bool {
+  here = @at.square()
+  @last_meal is some(meal) and max((here.x - meal.x).abs(), (here.y - meal.y).abs()) <= 4
+}
+
+fn Speck.feel(self, touch: Touch, trail: Field, smell: Field) -> Feeling {
+  match touch {
     :salt => :salt
-    :rim => :lure(0)
-    :cell(cell) => :lure(if @roaming > 0 { 0 } else { trail.at(cell) })
+    :cell(cell) if @roaming == 0 => {
+      // The flake that it has come from is less tempting, or it would only circle that one.
+      by_smell = if @is_near_last_meal() { smell.at(cell) / 4 } else { smell.at(cell) }
+      :lure(Int(trail.at(cell)) + by_smell)
+    }
+    :cell(_) | :rim => :lure(0)
   }
 }
 
 fn Speck.start_roaming(edit self, edit rng: Rng) { @roaming = rng.between(10, 30) }
 
+// The speck has come to salt or the rim. It leaves the trail to look for a way around, and stops
+// marking the way here as a way to food.
+fn Speck.give_up_route(edit self, edit rng: Rng) {
+  @vigor = 0
+  @start_roaming(edit rng)
+}
+
 // Feels ahead, and turns.
-pub fn Speck.steer(edit self, ground: Ground, trail: Field, edit rng: Rng) {
+pub fn Speck.steer(edit self, ground: Ground, trail: Field, smell: Field, edit rng: Rng) {
   claim @at == old @at
 
+  left = senses.touch(ground, @at, @heading -% feeler_angle, reach)
+  ahead = senses.touch(ground, @at, @heading, reach)
+  right = senses.touch(ground, @at, @heading +% feeler_angle, reach)
   feelings = Feelings {
-    left: @feel(ground, trail, @heading -% feeler_angle),
-    ahead: @feel(ground, trail, @heading),
-    right: @feel(ground, trail, @heading +% feeler_angle),
+    left: @feel(left, trail, smell),
+    ahead: @feel(ahead, trail, smell),
+    right: @feel(right, trail, smell),
   }
 
   match feelings.choose_turn(rng.below(2) == 0) {
@@ -62,9 +94,8 @@ pub fn Speck.steer(edit self, ground: Ground, trail: Field, edit rng: Rng) {
   }
 
   @heading +%= any_turn(wobble, edit rng)
-  if feelings.ahead is :salt {
-    // The trail has led to a dead end, so the speck looks for a way around.
-    @start_roaming(edit rng)
+  if ahead is :salt | :rim {
+    @give_up_route(edit rng)
   } else if @roaming > 0 {
     @roaming -= 1
   } else if not feelings.has_salt() and rng.below(steps_between_roams) == 0 {
@@ -73,7 +104,8 @@ pub fn Speck.steer(edit self, ground: Ground, trail: Field, edit rng: Rng) {
   }
 }
 
-// Moves a cell's length forward, and returns whether it could. `crowd` counts each cell's specks.
+// Moves a cell's length forward, if it can, and returns whether it found room there to leave a
+// trail. `crowd` counts each cell's specks.
 pub fn Speck.advance(edit self, ground: Ground, edit crowd: Grid<i32>, edit rng: Rng) -> Bool {
   // A speck never steps on salt, and stays on its own side of every line.
   claim if ground.is_open((old @at).square()) { ground.is_open(@at.square()) }
@@ -86,12 +118,13 @@ pub fn Speck.advance(edit self, ground: Ground, edit crowd: Grid<i32>, edit rng:
   next = @at.toward(@heading, cell_size)
   if not ground.can_pass(@at.square(), next.square()) {
     @heading = any_heading(edit rng)
-    @start_roaming(edit rng)
+    @give_up_route(edit rng)
     return false
   }
 
   (from, to) = (@at.cell(), next.cell())
-  if to != from and crowd.at(to) >= full_cell {
+  has_room = to == from or crowd.at(to) < full_cell
+  if not has_room and @vigor < full_vigor / 4 {
     @heading = any_heading(edit rng)
     return false
   }
@@ -99,8 +132,24 @@ pub fn Speck.advance(edit self, ground: Ground, edit crowd: Grid<i32>, edit rng:
   crowd.set(from, crowd.at(from) - 1)
   crowd.set(to, crowd.at(to) + 1)
   @at = next
-  true
+  has_room
 }
 
-// How much trail the speck leaves in a step.
-pub fn Speck.trail_left(self) -> u16 { 256 }
+// At a new flake, the speck perks up and turns back the way it came, so it shuttles between flakes.
+// A loop that only returns to the same flake earns it nothing.
+pub fn Speck.eat(edit self) {
+  if not @is_near_last_meal() {
+    @vigor = full_vigor
+    @heading +%= half_turn
+  }
+
+  @last_meal = @at.square()
+}
+
+pub fn Speck.tire(edit self) { @vigor = @vigor * 127 / 128 }
+
+// Returns how much trail the speck leaves in a step. It leaves up to seven times as much after a
+// meal, which is all that makes a route between flakes outgrow one that leads nowhere.
+pub fn Speck.trail_left(self) -> u16 {
+  u16(faint_trail + if @roaming > 0 { @vigor / 4 } else { @vigor })
+}

@@ -1,4 +1,5 @@
 const floor = Ground.new(6, 6)
+const nothing = Field.new(floor)
 
 // Returns a speck near the middle of the floor, facing right.
 fn facing_right() -> Speck {
@@ -13,11 +14,11 @@ fn trail_along(y: Int) -> Field {
 }
 
 // Returns how far a speck turns clockwise, on average over many tries.
-fn usual_turn(start: Speck, ground: Ground, trail: Field) -> Int {
+fn usual_turn(start: Speck, ground: Ground, trail: Field, smell: Field = nothing) -> Int {
   var rng = random.new(1), total = 0
   for _ in 0..200 {
     var speck = start
-    speck.steer(ground, trail, edit rng)
+    speck.steer(ground, trail, smell, edit rng)
     total += i8.wrap(speck.heading)
   }
 
@@ -35,10 +36,35 @@ test "it ignores a trail that's out of reach, and any trail while it roams" {
   expect usual_turn(Speck { ..facing_right(), roaming: 5 }, floor, trail_along(14)) == 0
 }
 
-test "it always turns from salt, even where the trail leads there" (seed: u32, roaming: u8) {
+test "it follows the smell of oats" {
+  expect usual_turn(facing_right(), floor, nothing, trail_along(14)) == turn_angle
+}
+
+test "it turns back at a new flake, and gains nothing from the same one again" {
+  var speck = facing_right()
+  speck.eat()
+  expect speck.heading == half_turn and speck.vigor == full_vigor
+  speck.tire()
+  speck.eat()
+  expect speck.heading == half_turn and speck.vigor < full_vigor
+}
+
+test "it leaves more trail after a meal, until that wears off" {
+  var speck = facing_right()
+  usual = speck.trail_left()
+  speck.eat()
+  expect speck.trail_left() == 7 * usual
+  for _ in 0..500 { speck.tire() }
+  expect speck.trail_left() == usual
+}
+
+test "it always turns from salt, even where the trail and the smell lead there" (
+  seed: u32,
+  roaming: u8,
+) {
   var salted = floor, speck = Speck { ..facing_right(), roaming }, rng = random.new(seed)
   salted.set_salt(Spot { x: 3, y: 2 }, true)
-  speck.steer(salted, trail_along(10), edit rng)
+  speck.steer(salted, trail_along(10), trail_along(10), edit rng)
   expect turn_angle - wobble <= speck.heading <= turn_angle + wobble
 }
 
@@ -51,4 +77,11 @@ test "it moves into the next cell unless that's full" {
   has_moved = speck.advance(floor, edit crowd, edit rng)
   expect has_moved == (others < 4) and speck.at.cell() == if has_moved { to } else { from }
   expect crowd.at(from) == Int(not has_moved) and crowd.at(to) == others + Int(has_moved)
+}
+
+test "fresh from a meal, it pushes through a full cell without leaving a trail" {
+  var speck = Speck { ..facing_right(), vigor: full_vigor }, rng = random.new(1)
+  var crowd = field.cells_of(floor, i32(full_cell))
+  expect not speck.advance(floor, edit crowd, edit rng)
+  expect speck.at.cell() == facing_right().at.cell().moved(1, 0)
 }
