@@ -6,6 +6,7 @@ import ./ground { Ground }
 import ./speck { Speck }
 
 const specks_per_square = 3
+const steps_between_splits = 300
 const trail_seepage = Seepage { shared: 13, kept: 225 }
 
 // The smell of a flake carries for about five squares.
@@ -48,14 +49,22 @@ pub fn Dish.drop_oat(edit self, square: Spot) {
   if @ground.is_open(square) { @oats.set(square, bites_per_flake) }
 }
 
-// Covers a square in salt, which kills whatever was there.
-pub fn Dish.pour_salt(edit self, square: Spot) {
-  claim not @ground.is_open(square)
+// Removes everything from a square.
+pub fn Dish.wipe(edit self, square: Spot) {
+  claim every speck in @specks { speck.at.square() != square }
 
   @specks.retain(speck => speck.at.square() != square)
   @oats.set(square, 0)
   @trail.fill(square, 0)
   @smell.fill(square, 0)
+  @ground.set_salt(square, false)
+}
+
+// Covers a square in salt, which kills whatever was there.
+pub fn Dish.pour_salt(edit self, square: Spot) {
+  claim not @ground.is_open(square)
+
+  @wipe(square)
   @ground.set_salt(square, true)
 }
 
@@ -87,6 +96,7 @@ pub fn Dish.step(edit self) {
   @spread_smell()
   @move_specks()
   @feed_specks()
+  @regrow()
   @trail = @trail.seeped(@ground, trail_seepage)
 }
 
@@ -134,5 +144,20 @@ fn Dish.feed_specks(edit self) {
     } else {
       speck.tire()
     }
+  }
+}
+
+// Makes up for specks that were salted or wiped away. A new one splits off from an old one, right
+// where that is, so the mold never springs up on the far side of a line.
+fn Dish.regrow(edit self) {
+  claim every pen: Set<Spot> {
+    if (old self).has_no_mold(pen) { @has_no_mold(pen) }
+  }
+
+  wanted = specks_per_square * @ground.open_count()
+  for _ in 0..@specks.size.ceil_div(steps_between_splits) {
+    if @specks.size >= wanted { return }
+    parent = @specks[@rng.below(@specks.size)]
+    @specks.push(parent.offspring(edit @rng))
   }
 }

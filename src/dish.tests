@@ -153,10 +153,7 @@ test "an artery that's cut by salt finds a way around" {
 test "a flake is eaten away, unless a ring of salt protects it" {
   var dish = Dish.new(12, 12, 1)
   (bare, ringed) = (Spot { x: 8, y: 8 }, Spot { x: 2, y: 2 })
-
-  // The first grain only kills the specks inside the ring.
-  dish.pour_salt(ringed)
-  dish.ground.set_salt(ringed, false)
+  dish.wipe(ringed)
   for (x, y) in [(1, 2), (2, 1), (3, 2), (2, 3)] { dish.pour_salt(Spot { x, y }) }
   for flake in [bare, ringed] { dish.oats.set(flake, 500) }
   dish.run(300)
@@ -170,4 +167,51 @@ test "salt buries a flake, but a flake can't break a line of salt" {
   dish.pour_salt(square)
   dish.drop_oat(square)
   expect dish.oats.at(square) == 0 and not dish.ground.is_open(square)
+}
+
+test "wiping a square leaves nothing on it" {
+  (flake, grain) = (Spot { x: 2, y: 2 }, Spot { x: 0, y: 0 })
+  var dish = Dish.new(5, 5, 1)
+  dish.drop_oat(flake)
+  dish.pour_salt(grain)
+  dish.run(50)
+  expect dish.trail_on(flake) > 0 and dish.specks_where(it => it == flake) > 0
+  dish.wipe(flake)
+  dish.wipe(grain)
+  expect dish.trail_on(flake) == 0 and dish.specks_where(it => it == flake) == 0
+  expect dish.oats.at(flake) == 0 and dish.smell.at(field.first_cell_of(flake)) == 0
+  expect dish.ground.is_open(grain)
+}
+
+test "wiped mold grows back, but only through a gap in the salt" {
+  var dish = Dish.new(13, 13, 1)
+  for square in dish.squares() {
+    if square.x == square.y { dish.pour_salt(square) }
+    if square.x > square.y { dish.wipe(square) }
+  }
+
+  dish.run(400)
+  expect dish.specks.size == 3 * 13 * 12 and dish.specks_where(it => it.x > it.y) == 0
+  expect dish.squares().all(it => it.x < it.y or dish.trail_on(it) == 0)
+
+  dish.wipe(Spot { x: 6, y: 6 })
+  dish.run(400)
+  expect dish.specks_where(it => it.x > it.y) > 20
+}
+
+test "when the food is moved, the artery moves too" {
+  set_time_limit(120s)
+  old_flakes = [Spot { x: 11, y: 5 }, Spot { x: 28, y: 5 }]
+  (west, east) = (Spot { x: 11, y: 16 }, Spot { x: 28, y: 16 })
+  var dish = with_flakes(old_flakes)
+  dish.run(800)
+  before = dish.traffic(200)
+
+  for flake in old_flakes { dish.wipe(flake) }
+  for flake in [west, east] { dish.drop_oat(flake) }
+  dish.run(800)
+  after = dish.traffic(400)
+  expect is_linked(after, west, east)
+  expect busiest(after, 20, 13, 19) > 2 * busiest(before, 20, 13, 19)
+  expect busiest(after, 20, 2, 8) < busiest(before, 20, 2, 8) / 2
 }

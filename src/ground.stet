@@ -17,6 +17,10 @@ pub fn Ground.has(self, square: Spot) -> Bool { @salt.has(square) }
 // Returns whether the square is inside the rim and free of salt.
 pub fn Ground.is_open(self, square: Spot) -> Bool { @has(square) and not @salt.at(square) }
 
+pub fn Ground.open_count(self) -> Int {
+  @salt.rows.sum(row => row.count(is_salted => not is_salted))
+}
+
 pub fn Ground.set_salt(edit self, square: Spot, is_salted: Bool) { @salt.set(square, is_salted) }
 
 // A pen is everything on one side of an unbroken line: a set of open squares with salt or the rim

@@ -42,6 +42,10 @@ pub fn Speck.new(square: Spot, edit rng: Rng) -> Speck {
   Speck { at, heading: any_heading(edit rng) }
 }
 
+pub fn Speck.offspring(self, edit rng: Rng) -> Speck {
+  Speck { at: @at, heading: any_heading(edit rng) }
+}
+
 fn any_heading(edit rng: Rng) -> Heading { Heading(rng.below(256)) }
 
 // Returns a turn of up to `angle` to either side.
