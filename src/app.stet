@@ -1,15 +1,99 @@
 // The garden as its keeper sees it: the dish, and what they can do to it.
+import random { Rng }
 import ./dish { Dish }
+import ./grid { Spot }
 
 const steps_per_tick = 2
 
-pub type App { pub readonly dish: Dish }
+// How many squares the cursor goes in a long move.
+const long_move = 5
 
-// The size is in squares.
-pub fn App.new(width: Size, height: Size, seed: Int) -> App {
-  App { dish: Dish.new(width, height, seed) }
+// How many squares fit across and down the window.
+pub data Room { width: Extent, height: Extent }
+pub type Extent = Size where it >= 1
+
+// One square's move along a row or a column, or none.
+pub type Nudge = Int where -1 <= it <= 1
+
+pub type Action =
+  | move(Nudge, Nudge)
+  | move_far(Nudge, Nudge)
+  | drop_oat
+  | pour_salt
+  | toggle_line
+  | wipe
+  | toggle_pause
+  | start_over
+
+pub type App {
+  pub readonly dish: Dish,
+  pub readonly cursor: Spot,
+  pub readonly is_paused: Bool = false,
+  pub readonly is_drawing_line: Bool = false,  // The cursor pours salt wherever it goes.
+  room: Room,
+  seeds: Rng,
+}
+  claim @dish.ground.has(@cursor)
+
+pub fn App.new(room: Room, seed: Int) -> App {
+  var seeds = random.new(seed)
+  dish = new_dish(room, edit seeds)
+  App { dish, cursor: middle_of(room), room, seeds }
+}
+
+fn middle_of(room: Room) -> Spot { Spot { x: room.width / 2, y: room.height / 2 } }
+
+fn new_dish(room: Room, edit seeds: Rng) -> Dish {
+  Dish.new(room.width, room.height, seeds.below(Int.max_value()))
 }
 
 pub fn App.tick(edit self) {
+  claim if old @is_paused { identical(self, old self) }
+
+  if @is_paused { return }
   for _ in 0..steps_per_tick { @dish.step() }
+}
+
+pub fn App.apply(edit self, action: Action) {
+  match action {
+    :move(right, down) => @move(right, down)
+    :move_far(right, down) => for _ in 0..long_move { @move(right, down) }
+    :drop_oat => @dish.drop_oat(@cursor)
+    :pour_salt => @dish.pour_salt(@cursor)
+    :toggle_line => @toggle_line()
+    :wipe => @wipe()
+    :toggle_pause => @is_paused = not @is_paused
+    :start_over => @start_over()
+  }
+}
+
+// The cursor goes one square at a time, so that a line has no gaps.
+fn App.move(edit self, right: Nudge, down: Nudge) {
+  next = @cursor.moved(right, down)
+  if not @dish.ground.has(next) { return }
+  @cursor = next
+  if @is_drawing_line { @dish.pour_salt(next) }
+}
+
+fn App.toggle_line(edit self) {
+  @is_drawing_line = not @is_drawing_line
+  if @is_drawing_line { @dish.pour_salt(@cursor) }
+}
+
+// Wipes the cursor's square and the eight around it.
+fn App.wipe(edit self) {
+  @is_drawing_line = false
+  for down in -1..=1 {
+    for right in -1..=1 {
+      square = @cursor.moved(right, down)
+      if @dish.ground.has(square) { @dish.wipe(square) }
+    }
+  }
+}
+
+// A paused garden stays paused, so that it can be laid out before anything grows.
+fn App.start_over(edit self) {
+  @dish = new_dish(@room, edit @seeds)
+  @cursor = middle_of(@room)
+  @is_drawing_line = false
 }

@@ -1,6 +1,6 @@
 // What the screen shows, and what each key does.
 import extra/term_ui as ui
-import ./app { App }
+import ./app { App, Room }
 import ./picture
 
 const tick = 50ms
@@ -9,8 +9,11 @@ const tick = 50ms
 const footer_rows = 2
 
 // Returns how many squares fit across and down a screen of this size. A dish needs at least one.
-pub fn squares_in(screen: (Int, Int)) -> (Size, Size) {
-  (max(screen.0 / picture.columns_per_square, 1), max(screen.1 - footer_rows, 1))
+pub fn room_on(screen: (Int, Int)) -> Room {
+  Room {
+    width: max(screen.0 / picture.columns_per_square, 1),
+    height: max(screen.1 - footer_rows, 1),
+  }
 }
 
 // This runs again after every key or timer, so the state changes only inside a handler.

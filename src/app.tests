@@ -1,0 +1,103 @@
+import ./field
+
+const small = Room { width: 9, height: 7 }
+
+fn after(actions: [Action]) -> App {
+  var app = App.new(small, 1)
+  for action in actions { app.apply(action) }
+  app
+}
+
+fn App.salt_map(self) -> List<Text> {
+  @dish.ground.salt.rows.map(
+    row => row.map(is_salted => if is_salted { "#" } else { "." }).join("")
+  )
+}
+
+test "the cursor starts in the middle, and stops at the rim" {
+  expect after([]).cursor == Spot { x: 4, y: 3 }
+  expect after([:move(1, -1)]).cursor == Spot { x: 5, y: 2 }
+  expect after([:move_far(-1, 0), :move_far(0, 1)]).cursor == Spot { x: 0, y: 6 }
+}
+
+test "a line of salt follows the cursor with no gaps, until it's turned off" {
+  app = after([
+    :toggle_line,
+    :move_far(-1, -1),
+    :move_far(1, 0),
+    :toggle_line,
+    :move_far(0, 1),
+    :pour_salt,
+  ])
+  expect app.salt_map() == [
+    ".######..",
+    "..#......",
+    "...#.....",
+    "....#....",
+    ".........",
+    "......#..",
+    ".........",
+  ]
+}
+
+test "wiping clears three squares by three, and ends a line" {
+  app = after([:move_far(-1, 0), :toggle_line, :move_far(1, 0), :move(-1, 0), :move(-1, 0), :wipe])
+  expect app.salt_map()[3] == "##...#..." and not app.is_drawing_line
+  expect app.dish.specks.size == 3 * (9 * 7 - 6 - 6)
+}
+
+test "pausing stops the mold until it's resumed" {
+  var app = after([:toggle_pause])
+  before = app.dish.specks
+  app.tick()
+  expect app.dish.specks == before
+  app.apply(:toggle_pause)
+  app.tick()
+  expect app.dish.specks != before
+}
+
+test "starting over gives a fresh dish that isn't a replay" {
+  app = after([:toggle_line, :move(1, 0), :start_over])
+  expect app.dish.ground == after([]).dish.ground and not app.is_drawing_line
+  expect app.dish.specks.size == 3 * 9 * 7 and app.dish.specks != after([]).dish.specks
+}
+
+test "a paused dish changes only around the cursor" (actions: List<Action>) {
+  var app = after([])
+  for _ in 0..3 { app.tick() }
+  app.apply(:toggle_pause)
+  for action in actions {
+    if action is :toggle_pause | :start_over { continue }
+    (before, from) = (app.dish, app.cursor)
+    app.apply(action)
+    app.tick()
+    for y in 0..small.height {
+      for x in 0..small.width {
+        square = Spot { x, y }
+        if is_between(x, from.x, app.cursor.x) and is_between(y, from.y, app.cursor.y) { continue }
+        cell = field.first_cell_of(square)
+        expect app.dish.ground.is_open(square) == before.ground.is_open(square)
+        expect app.dish.oats.at(square) == before.oats.at(square)
+        expect app.dish.trail.at(cell) == before.trail.at(cell)
+      }
+    }
+  }
+}
+
+// Allows a square to either side, for a wipe.
+fn is_between(at: Int, a: Int, b: Int) -> Bool { min(a, b) - 1 <= at <= max(a, b) + 1 }
+
+type Little = Int where 1 <= it <= 6
+
+test "any actions work in any dish, however small" (
+  width: Little,
+  height: Little,
+  actions: List<Action>,
+) {
+  var app = App.new(Room { width, height }, 1)
+  for action in actions {
+    app.apply(action)
+    app.tick()
+    expect app.dish.specks.all(speck => app.dish.ground.is_open(speck.at.square()))
+  }
+}
