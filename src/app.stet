@@ -30,6 +30,7 @@ pub type App {
   pub readonly cursor: Spot,
   pub readonly is_paused: Bool = false,
   pub readonly is_drawing_line: Bool = false,  // The cursor pours salt wherever it goes.
+  pub is_showing_help: Bool = false,
   room: Room,
   seeds: Rng,
 }

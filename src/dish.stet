@@ -49,6 +49,8 @@ pub fn Dish.drop_oat(edit self, square: Spot) {
   if @ground.is_open(square) { @oats.set(square, bites_per_flake) }
 }
 
+pub fn Dish.flake_count(self) -> Int { @oats.rows.sum(row => row.count(bites => bites > 0)) }
+
 // Removes everything from a square.
 pub fn Dish.wipe(edit self, square: Spot) {
   claim every speck in @specks { speck.at.square() != square }

@@ -64,27 +64,34 @@ fn flake_text(bites: Bites) -> Str {
   }
 }
 
-fn draw_square(edit frame: Frame, column: Int, row: Int, dish: Dish, square: Spot) {
-  if not dish.ground.is_open(square) {
-    style = Style { color: :rgb(255, 255, 255), background: :rgb(176, 200, 224) }
-    return frame.put(column, row, "::", style)
-  }
+// What's drawn in place of the mold on a square.
+data Mark { text: Str, style: Style }
 
+const salt_style = Style { color: :rgb(255, 255, 255), background: :rgb(176, 200, 224) }
+const flake_style = Style { color: :rgb(255, 236, 200), background: :rgb(190, 84, 36), bold: true }
+const cursor_style = Style { color: :rgb(0, 0, 0), background: :rgb(60, 220, 220), bold: true }
+
+fn mark_on(dish: Dish, square: Spot) -> Mark? {
+  if not dish.ground.is_open(square) { return Mark { text: "::", style: salt_style } }
   bites = dish.oats.at(square)
-  if bites > 0 {
-    style = Style { color: :rgb(255, 236, 200), background: :rgb(190, 84, 36), bold: true }
-    return frame.put(column, row, flake_text(bites), style)
-  }
-
-  corner = field.first_cell_of(square)
-  draw_mold(edit frame, column, row, dish, corner)
-  draw_mold(edit frame, column + 1, row, dish, corner.moved(pixel_size, 0))
+  if bites > 0 { Mark { text: flake_text(bites), style: flake_style } } else { none }
 }
 
-pub fn draw(edit frame: Frame, dish: Dish) {
+pub fn draw(edit frame: Frame, dish: Dish, cursor: Spot) {
   for y in 0..dish.ground.height() {
     for x in 0..dish.ground.width() {
-      draw_square(edit frame, x * columns_per_square, y, dish, Spot { x, y })
+      (square, column) = (Spot { x, y }, x * columns_per_square)
+      mark = mark_on(dish, square)
+      if square == cursor {
+        // Salt or a flake shows through the cursor, so that a key is seen to have worked.
+        frame.put(column, y, mark?.text else "[]", cursor_style)
+      } else if mark is some(shown) {
+        frame.put(column, y, shown.text, shown.style)
+      } else {
+        corner = field.first_cell_of(square)
+        draw_mold(edit frame, column, y, dish, corner)
+        draw_mold(edit frame, column + 1, y, dish, corner.moved(pixel_size, 0))
+      }
     }
   }
 }

@@ -1,6 +1,8 @@
-fn picture_of(dish: Dish) -> Frame {
+const nowhere = Spot { x: -1, y: -1 }
+
+fn picture_of(dish: Dish, cursor: Spot = nowhere) -> Frame {
   var frame = Frame.new((dish.ground.width() * 2, dish.ground.height()))
-  draw(edit frame, dish)
+  draw(edit frame, dish, cursor)
   frame
 }
 
@@ -28,4 +30,12 @@ test "a new dish is dark, and then bright veins stand out from the dark" {
   colors = backgrounds(picture_of(dish))
   expect colors.count(color => shades[..2].has(color)) > colors.size / 2
   expect colors.count(color => shades[6..].has(color)) > colors.size / 20
+}
+
+test "the cursor shows what's under it" {
+  var dish = Dish.new(2, 1, 1)
+  dish.pour_salt(Spot { x: 0, y: 0 })
+  expect picture_of(dish, Spot { x: 1, y: 0 }).text().lines() == ["::[]"]
+  on_salt = picture_of(dish, Spot { x: 0, y: 0 })
+  expect on_salt.text().lines() == ["::"] and backgrounds(on_salt)[0] == cursor_style.background
 }

@@ -1,6 +1,9 @@
-// What the screen shows, and what each key does.
+// What the screen shows, and how keys and time reach the garden.
 import extra/term_ui as ui
+import extra/tui { Key, Mods, Run, Style }
 import ./app { App, Room }
+import ./dish { Dish }
+import ./keys
 import ./picture
 
 const tick = 50ms
@@ -16,12 +19,90 @@ pub fn room_on(screen: (Int, Int)) -> Room {
   }
 }
 
+const key_guide: [(Str, Str)] = [
+  ("←↑↓→", "move"),
+  ("o", "oat"),
+  ("s", "salt"),
+  ("d", "salt line"),
+  ("w", "wipe"),
+  ("space", "pause"),
+  ("r", "restart"),
+]
+
+const help = """
+  Specks follow each other's trails, and gather
+  into veins that link the oats () and shun
+  the salt ::
+
+  arrows, h j k l   move, or with Shift, move far
+  y u b n           move diagonally
+  o                 drop an oat flake
+  s                 pour salt on one square
+  d                 start or end a line of salt
+  w                 wipe a patch clean
+  space, p          pause or resume
+  r                 start over
+  q                 quit
+  """
+
 // This runs again after every key or timer, so the state changes only inside a handler.
 pub fn show(edit app: App) {
-  if ui.every("tick", tick) { app.tick() }
-  if ui.is_pressed(:char('q'), help: "quit") { ui.quit() }
+  if not app.is_paused and ui.every("tick", tick) { app.tick() }
+  ui.intercept_keys(event => event is :key(key, mods) and press(edit app, key, mods))
 
-  ui.canvas((edit frame) => picture.draw(edit frame, app.dish))
-  ui.label("{app.dish.specks.size.with_commas()} specks")
-  ui.key_help()
+  ui.canvas((edit frame) => picture.draw(edit frame, app.dish, app.cursor))
+  ui.row(gap: 2, () => {
+    ui.styled_text(status(app), wraps: false, width: :fill)
+    ui.styled_text(guide_runs([("?", "help"), ("q", "quit")]), wraps: false)
+  })
+
+  ui.styled_text(guide_runs(key_guide), wraps: false)
+  if app.is_showing_help {
+    ui.dialog("help", "Slime Mold Garden", width: :fixed(56), () => ui.text(help))
+  }
+}
+
+// Returns whether the key did anything. Any key closes the help, and then does its usual job.
+fn press(edit app: App, key: Key, mods: Mods) -> Bool {
+  app.is_showing_help = key == :char('?') and not app.is_showing_help
+  if key is :char('q' | 'Q') {
+    ui.quit()
+  } else {
+    app.apply(keys.action_for(key, mods) else return false)
+  }
+
+  true
+}
+
+fn status(app: App) -> List<Run> {
+  var runs = List<Run>()
+  badge = Style { reverse: true, bold: true }
+  if app.is_paused {
+    runs.extend([Run { text: " PAUSED ", style: badge }, Run { text: " " }])
+  }
+
+  if app.is_drawing_line {
+    runs.extend([Run { text: " POURING: d stops ", style: badge }, Run { text: " " }])
+  }
+
+  runs.push(Run { text: census(app.dish) })
+  runs
+}
+
+fn census(dish: Dish) -> Text {
+  if dish.specks.is_empty() { return "The mold is gone. Press r to start over." }
+  flakes = dish.flake_count()
+  oats = if flakes == 0 { "hungry for oats" } else { flakes.with_noun("flake", "flakes") }
+  "{dish.specks.size.with_commas()} {if dish.specks.size == 1 { "speck" } else { "specks" }}, {oats}"
+}
+
+fn guide_runs(guide: [(Str, Str)]) -> List<Run> {
+  var runs = List<Run>()
+  for (key, job) in guide {
+    if not runs.is_empty() { runs.push(Run { text: "  " }) }
+    runs.push(Run { text: key, style: Style { bold: true } })
+    runs.push(Run { text: " {job}", style: Style { dim: true } })
+  }
+
+  runs
 }

@@ -43,3 +43,54 @@ test "q quits" {
   player.press("q")
   expect player.session.has_quit()
 }
+
+fn Player.line(edit self, row: Int) -> Text { @look().text().lines()[row] }
+
+test "keys show at once, with no time passing" {
+  var player = Player.new()
+  expect player.line(11).find_bytes("[]") == 40
+  player.press("o\x1b[C\x1b[Cs\x1b[C")
+  expect player.line(11).trim() == "()  ::[]" and player.line(22).contains("1 flake")
+  player.press("hw")
+  expect player.line(11).trim() == "()  []"
+}
+
+test "a line of salt is announced while it's being poured" {
+  var player = Player.new()
+  player.press("dL")
+  expect player.line(11).trim() == ":".repeat(12) and player.line(22).contains("POURING")
+  player.press("dl")
+  expect player.line(11).trim() == ":".repeat(12) + "[]" and not player.line(22).contains("POURING")
+}
+
+test "a paused screen stands still, and keys still work" {
+  var player = Player.new()
+  player.wait(10)
+  player.press(" ")
+  paused = player.look().runs()
+  player.wait(10)
+  expect player.look().runs() == paused and player.line(22).contains("PAUSED")
+  player.press("o")
+  expect player.line(11).contains("()")
+  player.press(" ")
+  resumed = player.line(5)
+  player.wait(10)
+  expect player.line(5) != resumed and not player.line(22).contains("PAUSED")
+}
+
+test "? shows the help, and any key closes it" {
+  var player = Player.new()
+  player.press("?")
+  expect player.look().text().contains("y u b n           move diagonally")
+  player.press(each("?", "x", "l", "\r"))
+  expect not player.look().text().contains("move diagonally")
+}
+
+test "if all of the mold is wiped out, the screen says how to start over" {
+  var player = Player.new((80, 3))
+  player.press("HHHHd" + "L".repeat(8) + "d")
+  player.wait(2)
+  expect player.line(1).contains("The mold is gone. Press r")
+  player.press("r")
+  expect player.line(1).contains("120 specks")
+}

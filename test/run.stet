@@ -30,6 +30,8 @@ fn main() {
   var screen = tui.Pane.new(80, 24, 0)
   wait_for(terminal, edit screen, "2,640 specks")
   wait_for(terminal, edit screen, "▀")
+  terminal.add("dL".bytes)
+  wait_for(terminal, edit screen, "::::::::::::")
   terminal.add("q".bytes)
 
   // Read to the end, since it can't end while the terminal's buffer is full.
