@@ -1,5 +1,6 @@
 // The garden as its keeper sees it: the dish, and what they can do to it.
 import random { Rng }
+import ./arrangement { Arrangement }
 import ./dish { Dish }
 import ./grid { Spot }
 
@@ -27,6 +28,7 @@ pub type Action =
 
 pub type App {
   pub readonly dish: Dish,
+  pub readonly arrangement: Arrangement,
   pub readonly cursor: Spot,
   pub readonly is_paused: Bool = false,
   pub readonly is_drawing_line: Bool = false,  // The cursor pours salt wherever it goes.
@@ -36,16 +38,18 @@ pub type App {
 }
   claim @dish.ground.has(@cursor)
 
-pub fn App.new(room: Room, seed: Int) -> App {
+pub fn App.new(room: Room, arrangement: Arrangement, seed: Int) -> App {
   var seeds = random.new(seed)
-  dish = new_dish(room, edit seeds)
-  App { dish, cursor: middle_of(room), room, seeds }
+  dish = new_dish(room, arrangement, edit seeds)
+  App { dish, arrangement, cursor: middle_of(room), room, seeds }
 }
 
 fn middle_of(room: Room) -> Spot { Spot { x: room.width / 2, y: room.height / 2 } }
 
-fn new_dish(room: Room, edit seeds: Rng) -> Dish {
-  Dish.new(room.width, room.height, seeds.below(Int.max_value()))
+fn new_dish(room: Room, arrangement: Arrangement, edit seeds: Rng) -> Dish {
+  var dish = Dish.new(room.width, room.height, seeds.below(Int.max_value()))
+  arrangement.lay_out(edit dish, edit seeds)
+  dish
 }
 
 pub fn App.tick(edit self) {
@@ -94,7 +98,8 @@ fn App.wipe(edit self) {
 
 // A paused garden stays paused, so that it can be laid out before anything grows.
 fn App.start_over(edit self) {
-  @dish = new_dish(@room, edit @seeds)
+  @arrangement = @arrangement.next()
+  @dish = new_dish(@room, @arrangement, edit @seeds)
   @cursor = middle_of(@room)
   @is_drawing_line = false
 }

@@ -3,7 +3,7 @@ import ./field
 const small = Room { width: 9, height: 7 }
 
 fn after(actions: [Action]) -> App {
-  var app = App.new(small, 1)
+  var app = App.new(small, :bare, 1)
   for action in actions { app.apply(action) }
   app
 }
@@ -62,6 +62,16 @@ test "starting over gives a fresh dish that isn't a replay" {
   expect app.dish.specks.size == 3 * 9 * 7 and app.dish.specks != after([]).dish.specks
 }
 
+test "starting over goes through the arrangements in turn" {
+  var app = after([]), seen = List<(Arrangement, Int)>()
+  for _ in 0..5 {
+    app.apply(:start_over)
+    seen.push((app.arrangement, app.dish.flake_count()))
+  }
+
+  expect seen == [(:scatter, 1), (:ring, 4), (:maze, 1), (:bare, 0), (:scatter, 1)]
+}
+
 test "a paused dish changes only around the cursor" (actions: List<Action>) {
   var app = after([])
   for _ in 0..3 { app.tick() }
@@ -94,7 +104,7 @@ test "any actions work in any dish, however small" (
   height: Little,
   actions: List<Action>,
 ) {
-  var app = App.new(Room { width, height }, 1)
+  var app = App.new(Room { width, height }, :scatter, 1)
   for action in actions {
     app.apply(action)
     app.tick()

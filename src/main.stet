@@ -18,7 +18,7 @@ const time_to_stop = 5s
 // Takes over the terminal, runs the view until it ends, and then puts the terminal back.
 fn run_on_screen() -> ui.Ending {
   (ending, received) = terminal.full_screen(time_to_stop, screen => with ScreenIo = screen.io() {
-    var app = App.new(view.room_on(screen.size()), Random.below(Int.max_value()))
+    var app = App.new(view.room_on(screen.size()), :scatter, Random.below(Int.max_value()))
 
     // `ui.run` would copy the whole dish twice for each event.
     options = ui.Options { uses_mouse: false }

@@ -41,7 +41,7 @@ const help = """
   d                 start or end a line of salt
   w                 wipe a patch clean
   space, p          pause or resume
-  r                 start over
+  r                 start over, with the next layout
   q                 quit
   """
 

@@ -4,7 +4,7 @@ import extra/tui { Frame }
 type Player { app: App, session: ui.Session }
 
 fn Player.new(screen: (Int, Int) = (80, 24)) -> Player {
-  var player = Player { app: App.new(room_on(screen), 1), session: ui.Session.new(screen) }
+  var player = Player { app: App.new(room_on(screen), :bare, 1), session: ui.Session.new(screen) }
   _ = player.look()
   player
 }
