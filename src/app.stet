@@ -23,6 +23,7 @@ pub type Action =
   | pour_salt
   | toggle_line
   | wipe
+  | change_temperament
   | toggle_pause
   | start_over
 
@@ -67,6 +68,7 @@ pub fn App.apply(edit self, action: Action) {
     :pour_salt => @dish.pour_salt(@cursor)
     :toggle_line => @toggle_line()
     :wipe => @wipe()
+    :change_temperament => @dish.temperament = @dish.temperament.next()
     :toggle_pause => @is_paused = not @is_paused
     :start_over => @start_over()
   }
@@ -99,7 +101,9 @@ fn App.wipe(edit self) {
 // A paused garden stays paused, so that it can be laid out before anything grows.
 fn App.start_over(edit self) {
   @arrangement = @arrangement.next()
+  temperament = @dish.temperament
   @dish = new_dish(@room, @arrangement, edit @seeds)
+  @dish.temperament = temperament
   @cursor = middle_of(@room)
   @is_drawing_line = false
 }

@@ -3,7 +3,7 @@ import random { Rng }
 import ./field { Field, Seepage }
 import ./grid { Grid, Spot }
 import ./ground { Ground }
-import ./speck { Speck }
+import ./speck { Speck, Temperament }
 
 const specks_per_square = 3
 const steps_between_splits = 300
@@ -23,6 +23,7 @@ pub type Dish {
   pub readonly trail: Field,
   smell: Field,
   pub readonly specks: List<Speck>,
+  pub temperament: Temperament = :curious,
   rng: Rng,
 }
   // No speck is ever on salt, or outside the rim.
@@ -127,7 +128,7 @@ fn Dish.move_specks(edit self) {
   for speck in @specks { crowd.set(speck.at.cell(), crowd.at(speck.at.cell()) + 1) }
 
   for edit speck in @specks {
-    speck.steer(@ground, @trail, @smell, edit @rng)
+    speck.steer(@temperament, @ground, @trail, @smell, edit @rng)
     if speck.advance(@ground, edit crowd, edit @rng) {
       @trail.add(speck.at.cell(), speck.trail_left())
     }

@@ -68,8 +68,9 @@ fn Dish.expect_to_stay_lively(edit self, looks: Int) {
 }
 
 test "with nothing in it, the dish stays lively" {
-  set_time_limit(120s)
+  set_time_limit(240s)
   var dish = Dish.new(40, 22, 1)
+  dish.temperament = each(Temperament.all)
   dish.expect_to_stay_lively(10)
 }
 

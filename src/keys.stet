@@ -21,6 +21,7 @@ table command_of(key: Key) -> Action? {
   :char('s')               => :pour_salt
   :char('d')               => :toggle_line
   :char('w')               => :wipe
+  :char('m')               => :change_temperament
   :char(' ') or :char('p') => :toggle_pause
   :char('r')               => :start_over
   else                     => none

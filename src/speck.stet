@@ -3,17 +3,23 @@ import random { Rng }
 import ./field { Field }
 import ./grid { Grid, Spot }
 import ./ground { Ground }
-import ./senses { Feeling, Feelings, Heading, Point, Touch, cell_size }
+import ./senses { Feeling, Feelings, Heading, Point, Reach, Touch, cell_size }
 
-const reach = 11 * cell_size / 2
-const feeler_angle = 16
-const turn_angle = 28
+// A speck sets off to roam once in `roam_interval` steps. Without roamers, the network would keep
+// tightening until it was a single vein.
+pub table Temperament | reach: Reach | feeler_angle: Heading | turn_angle: Heading
+    | roam_interval: Int {
+  curious  | 11 * cell_size / 2 | 16 | 28 | 250
+  restless | 4 * cell_size      | 15 | 32 | 90
+  calm     | 7 * cell_size      | 20 | 24 | 600
+}
+
+pub fn Temperament.next(self) -> Temperament {
+  Temperament.all[(Int(self) + 1) % Temperament.all.size]
+}
+
 const wobble = 3
 const half_turn = 128
-
-// A speck sets off to roam once in this many steps. Without roamers, the network would keep
-// tightening until it was a single vein.
-const steps_between_roams = 250
 
 // A cell with this many specks turns away hungry ones, which keeps the mold from piling into a dot.
 // One that's fresh from a meal pushes through, but leaves no trail there.
@@ -79,12 +85,19 @@ fn Speck.give_up_route(edit self, edit rng: Rng) {
 }
 
 // Feels ahead, and turns.
-pub fn Speck.steer(edit self, ground: Ground, trail: Field, smell: Field, edit rng: Rng) {
+pub fn Speck.steer(
+  edit self,
+  mood: Temperament,
+  ground: Ground,
+  trail: Field,
+  smell: Field,
+  edit rng: Rng,
+) {
   claim @at == old @at
 
-  left = senses.touch(ground, @at, @heading -% feeler_angle, reach)
-  ahead = senses.touch(ground, @at, @heading, reach)
-  right = senses.touch(ground, @at, @heading +% feeler_angle, reach)
+  left = senses.touch(ground, @at, @heading -% mood.feeler_angle, mood.reach)
+  ahead = senses.touch(ground, @at, @heading, mood.reach)
+  right = senses.touch(ground, @at, @heading +% mood.feeler_angle, mood.reach)
   feelings = Feelings {
     left: @feel(left, trail, smell),
     ahead: @feel(ahead, trail, smell),
@@ -92,9 +105,9 @@ pub fn Speck.steer(edit self, ground: Ground, trail: Field, smell: Field, edit r
   }
 
   match feelings.choose_turn(rng.below(2) == 0) {
-    :left => @heading -%= turn_angle
+    :left => @heading -%= mood.turn_angle
     :straight => {}
-    :right => @heading +%= turn_angle
+    :right => @heading +%= mood.turn_angle
   }
 
   @heading +%= any_turn(wobble, edit rng)
@@ -102,7 +115,7 @@ pub fn Speck.steer(edit self, ground: Ground, trail: Field, smell: Field, edit r
     @give_up_route(edit rng)
   } else if @roaming > 0 {
     @roaming -= 1
-  } else if not feelings.has_salt() and rng.below(steps_between_roams) == 0 {
+  } else if not feelings.has_salt() and rng.below(mood.roam_interval) == 0 {
     @start_roaming(edit rng)
     @heading +%= any_turn(60, edit rng)
   }

@@ -1,4 +1,5 @@
 const floor = Ground.new(6, 6)
+const turn_angle = Int(Temperament.curious.turn_angle)
 const nothing = Field.new(floor)
 
 // Returns a speck near the middle of the floor, facing right.
@@ -18,7 +19,7 @@ fn usual_turn(start: Speck, ground: Ground, trail: Field, smell: Field = nothing
   var rng = random.new(1), total = 0
   for _ in 0..200 {
     var speck = start
-    speck.steer(ground, trail, smell, edit rng)
+    speck.steer(:curious, ground, trail, smell, edit rng)
     total += i8.wrap(speck.heading)
   }
 
@@ -59,13 +60,14 @@ test "it leaves more trail after a meal, until that wears off" {
 }
 
 test "it always turns from salt, even where the trail and the smell lead there" (
+  mood: Temperament,
   seed: u32,
   roaming: u8,
 ) {
   var salted = floor, speck = Speck { ..facing_right(), roaming }, rng = random.new(seed)
   salted.set_salt(Spot { x: 3, y: 2 }, true)
-  speck.steer(salted, trail_along(10), trail_along(10), edit rng)
-  expect turn_angle - wobble <= speck.heading <= turn_angle + wobble
+  speck.steer(mood, salted, trail_along(10), trail_along(10), edit rng)
+  expect mood.turn_angle - wobble <= speck.heading <= mood.turn_angle + wobble
 }
 
 test "it moves into the next cell unless that's full" {

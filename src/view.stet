@@ -25,6 +25,7 @@ const key_guide: [(Str, Str)] = [
   ("s", "salt"),
   ("d", "salt line"),
   ("w", "wipe"),
+  ("m", "mood"),
   ("space", "pause"),
   ("r", "restart"),
 ]
@@ -40,6 +41,7 @@ const help = """
   s                 pour salt on one square
   d                 start or end a line of salt
   w                 wipe a patch clean
+  m                 change the mold's mood
   space, p          pause or resume
   r                 start over, with the next layout
   q                 quit
@@ -91,9 +93,8 @@ fn status(app: App) -> List<Run> {
 
 fn census(dish: Dish) -> Text {
   if dish.specks.is_empty() { return "The mold is gone. Press r to start over." }
-  flakes = dish.flake_count()
-  oats = if flakes == 0 { "hungry for oats" } else { flakes.with_noun("flake", "flakes") }
-  "{dish.specks.size.with_commas()} {if dish.specks.size == 1 { "speck" } else { "specks" }}, {oats}"
+  specks = "{dish.specks.size.with_commas()} speck{if dish.specks.size == 1 { "" } else { "s" }}"
+  "{specks}, {dish.flake_count().with_noun("flake", "flakes")}, {dish.temperament.name}"
 }
 
 fn guide_runs(guide: [(Str, Str)]) -> List<Run> {

@@ -94,3 +94,11 @@ test "if all of the mold is wiped out, the screen says how to start over" {
   player.press("r")
   expect player.line(1).contains("120 specks")
 }
+
+test "m goes through the moods, and starting over keeps the one that's chosen" {
+  var player = Player.new()
+  for (keys, mood) in [("", "curious"), ("m", "restless"), ("mr", "calm"), ("m", "curious")] {
+    player.press(keys)
+    expect player.line(22).contains(mood)
+  }
+}
