@@ -48,9 +48,19 @@ pub fn App.new(room: Room, arrangement: Arrangement, seed: Int) -> App {
 fn middle_of(room: Room) -> Spot { Spot { x: room.width / 2, y: room.height / 2 } }
 
 fn new_dish(room: Room, arrangement: Arrangement, edit seeds: Rng) -> Dish {
+  claim result.ground.width() == room.width and result.ground.height() == room.height
+
   var dish = Dish.new(room.width, room.height, seeds.below(Int.max_value()))
   arrangement.lay_out(edit dish, edit seeds)
   dish
+}
+
+// The dish grows to fill a larger window. It keeps its size in a smaller one, so that nothing is
+// lost, until the next start.
+pub fn App.fit(edit self, room: Room) {
+  if room == @room { return }
+  @room = room
+  @dish.grow_to(room.width, room.height)
 }
 
 pub fn App.tick(edit self) {

@@ -15,6 +15,9 @@ pub fn Arrangement.next(self) -> Arrangement {
 const spacing = 10
 
 pub fn Arrangement.lay_out(self, edit dish: Dish, edit rng: Rng) {
+  claim dish.ground.width() == old dish.ground.width()
+    and dish.ground.height() == old dish.ground.height()
+
   match self {
     :scatter => scatter_oats(edit dish, edit rng)
     :ring => ring_of_oats(edit dish, edit rng)

@@ -31,6 +31,8 @@ pub type Dish {
 
 // Returns a dish of this many squares, with an even haze of specks.
 pub fn Dish.new(width: Size, height: Size, seed: Int) -> Dish {
+  claim result.ground.width() == width and result.ground.height() == height
+
   floor = Ground.new(width, height)
   var rng = random.new(seed), specks = List<Speck>()
   for y in 0..height {
@@ -43,6 +45,14 @@ pub fn Dish.new(width: Size, height: Size, seed: Int) -> Dish {
   rng.shuffle(edit specks)
   oats = grid.filled(width, height, Bites(0))
   Dish { ground: floor, oats, trail: Field.new(floor), smell: Field.new(floor), specks, rng }
+}
+
+// Makes the dish at least this large. The new ground is empty until the mold spreads there.
+pub fn Dish.grow_to(edit self, width: Size, height: Size) {
+  @ground = @ground.grown(width, height)
+  @oats = @oats.padded(@ground.width(), @ground.height(), 0)
+  @trail = @trail.padded(@ground)
+  @smell = @smell.padded(@ground)
 }
 
 // Puts a whole flake on a square. It does nothing on salt, so that it can't break a line.

@@ -216,3 +216,17 @@ test "when the food is moved, the artery moves too" {
   expect busiest(after, 20, 13, 19) > 2 * busiest(before, 20, 13, 19)
   expect busiest(after, 20, 2, 8) < busiest(before, 20, 2, 8) / 2
 }
+
+test "a line that the rim closed stays unbroken when the dish grows" {
+  var dish = Dish.new(6, 6, 1)
+  end = each(3, 5)  // It meets the right rim, or the corner.
+  for square in dish.squares() {
+    if square.y == square.x + end - 5 { dish.pour_salt(square) }
+    if square.y < square.x + end - 5 { dish.wipe(square) }
+  }
+
+  dish.grow_to(10, 10)
+  dish.run(400)
+  expect dish.specks_where(it => it.y < min(it.x + end - 5, end)) == 0
+  expect dish.specks_where(it => it.y >= 6) > 0
+}

@@ -28,6 +28,11 @@ pub type Field { pub readonly levels: Grid<u16> }
 
 pub fn Field.new(ground: Ground) -> Field { Field { levels: cells_of(ground, u16(0)) } }
 
+// Returns the same field on ground that has grown.
+pub fn Field.padded(self, ground: Ground) -> Field {
+  Field { levels: @levels.padded(ground.width() * square_size, ground.height() * square_size, 0) }
+}
+
 pub fn Field.at(self, cell: Spot) -> u16 { @levels.at(cell) }
 
 // A cell that's soaked through takes no more.

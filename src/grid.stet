@@ -32,6 +32,11 @@ pub fn Grid.at<T: Plain>(self, spot: Spot) -> T { @rows[spot.y][spot.x] }
 
 pub fn Grid.set<T: Plain>(edit self, spot: Spot, value: T) { @rows[spot.y][spot.x] = value }
 
+// Returns a grid of this size, with the same values at its top left and `value` elsewhere.
+pub fn Grid.padded<T: Plain>(self, width: Size, height: Size, value: T) -> Grid<T> {
+  made_by(width, height, spot => if @has(spot) { @at(spot) } else { value })
+}
+
 test "a grid changes only where it's set" {
   var grid = filled(3, 2, 0)
   grid.set(Spot { x: 2, y: 0 }, 7)

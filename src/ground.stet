@@ -23,6 +23,20 @@ pub fn Ground.open_count(self) -> Int {
 
 pub fn Ground.set_salt(edit self, square: Spot, is_salted: Bool) { @salt.set(square, is_salted) }
 
+// Returns the ground with its right and bottom rim moved out to at least this size. Salt that
+// touched the old rim runs on to the new one, so that a line which the rim closed stays unbroken.
+pub fn Ground.grown(self, width: Size, height: Size) -> Ground {
+  claim every square: Spot {
+    if @is_open(square) { result.is_open(square) }
+  }
+
+  salt = grid.made_by(max(width, @width()), max(height, @height()), square => {
+    @salt.at(Spot { x: min(square.x, @width() - 1), y: min(square.y, @height() - 1) })
+  })
+
+  Ground { salt }
+}
+
 // A pen is everything on one side of an unbroken line: a set of open squares with salt or the rim
 // along each outer side. Nothing is asked of the squares at its corners, so a line whose grains
 // only touch diagonally makes a pen too. The other side of the line is another pen.

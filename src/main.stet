@@ -23,7 +23,7 @@ fn run_on_screen() -> ui.Ending {
     // `ui.run` would copy the whole dish twice for each event.
     options = ui.Options { uses_mouse: false }
     ui.run_without_undo(options, (edit provider) => with ui.View = edit provider {
-      view.show(edit app)
+      view.show(edit app, screen.size())
     })
   })
 

@@ -77,10 +77,23 @@ fn mark_on(dish: Dish, square: Spot) -> Mark? {
   if bites > 0 { Mark { text: flake_text(bites), style: flake_style } } else { none }
 }
 
+// Returns the first of the `shown` squares to draw, out of `total` in one direction.
+fn first_shown(cursor: Int, shown: Int, total: Int) -> Int {
+  (cursor - shown / 2).clamp(0, total - shown)
+}
+
+// If the frame is too small for the dish, it shows the part around the cursor.
 pub fn draw(edit frame: Frame, dish: Dish, cursor: Spot) {
-  for y in 0..dish.ground.height() {
-    for x in 0..dish.ground.width() {
-      (square, column) = (Spot { x, y }, x * columns_per_square)
+  width = min(frame.columns / columns_per_square, dish.ground.width())
+  height = min(frame.rows, dish.ground.height())
+  top_left = Spot {
+    x: first_shown(cursor.x, width, dish.ground.width()),
+    y: first_shown(cursor.y, height, dish.ground.height()),
+  }
+
+  for y in 0..height {
+    for x in 0..width {
+      (square, column) = (top_left.moved(x, y), x * columns_per_square)
       mark = mark_on(dish, square)
       if square == cursor {
         // Salt or a flake shows through the cursor, so that a key is seen to have worked.

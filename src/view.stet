@@ -47,8 +47,10 @@ const help = """
   q                 quit
   """
 
-// This runs again after every key or timer, so the state changes only inside a handler.
-pub fn show(edit app: App) {
+// This runs again after every key, timer or resize. Fitting the dish again does no harm, and all
+// other changes are made inside a handler.
+pub fn show(edit app: App, screen: (Int, Int)) {
+  app.fit(room_on(screen))
   if not app.is_paused and ui.every("tick", tick) { app.tick() }
   ui.intercept_keys(event => event is :key(key, mods) and press(edit app, key, mods))
 

@@ -1,20 +1,31 @@
 import extra/tui { Frame }
 
 // Runs the view with no terminal.
-type Player { app: App, session: ui.Session }
+type Player { app: App, session: ui.Session, screen: (Int, Int) }
 
 fn Player.new(screen: (Int, Int) = (80, 24)) -> Player {
-  var player = Player { app: App.new(room_on(screen), :bare, 1), session: ui.Session.new(screen) }
+  var player = Player {
+    app: App.new(room_on(screen), :bare, 1),
+    session: ui.Session.new(screen),
+    screen,
+  }
+
   _ = player.look()
   player
 }
 
 fn Player.look(edit self) -> Frame {
-  @session.render((edit provider) => with ui.View = edit provider { show(edit @app) })
+  @session.render((edit provider) => with ui.View = edit provider { show(edit @app, @screen) })
 }
 
 fn Player.press(edit self, keys: Str) {
   @session.send_keys(keys)
+  _ = @look()
+}
+
+fn Player.resize(edit self, screen: (Int, Int)) {
+  @screen = screen
+  @session.resize(screen)
   _ = @look()
 }
 
@@ -100,5 +111,42 @@ test "m goes through the moods, and starting over keeps the one that's chosen" {
   for (keys, mood) in [("", "curious"), ("m", "restless"), ("mr", "calm"), ("m", "curious")] {
     player.press(keys)
     expect player.line(22).contains(mood)
+  }
+}
+
+test "in a larger window, the dish grows and keeps what's in it" {
+  var player = Player.new()
+  player.press("oLs" + "J".repeat(9))
+  player.resize((100, 30))
+  player.press("J".repeat(9) + "L".repeat(9))
+  expect player.line(11).trim() == "()        ::" and player.line(27).find_bytes("[]") == 98
+}
+
+test "a smaller window follows the cursor and loses nothing, and the next dish fits it" {
+  var player = Player.new()
+  player.press("o")
+  player.resize((20, 8))
+  player.press("LLLLJJJ")
+  expect player.line(5).find_bytes("[]") == 18 and not player.look().text().contains("()")
+  player.resize((80, 24))
+  expect player.line(11).find_bytes("()") == 40
+  player.resize((20, 8))
+  player.press("r")
+  expect player.app.dish.ground.width() == 10 and player.app.dish.ground.height() == 6
+}
+
+type Cramped = Int where 0 <= it <= 12
+
+test "any keys work in any window, however small" (
+  first: (Cramped, Cramped),
+  steps: List<((Cramped, Cramped), u8)>,
+) {
+  var player = Player.new(first)
+  keys = "hjklHJKLyubnosdwmr ?"
+  for (screen, choice) in steps.first_items(30) {
+    player.resize(screen)
+    player.press("{Char(keys[choice % keys.size])}")
+    player.wait(1)
+    expect player.app.dish.ground.has(player.app.cursor)
   }
 }
