@@ -7,6 +7,7 @@ import screen_io { ScreenIo }
 import terminal
 import extra/term_ui as ui
 import ./app { App }
+import ./palette
 import ./view
 
 // Grows a slime mold in the terminal, for you to feed with oats and steer with salt.
@@ -18,12 +19,13 @@ const time_to_stop = 5s
 // Takes over the terminal, runs the view until it ends, and then puts the terminal back.
 fn run_on_screen() -> ui.Ending {
   (ending, received) = terminal.full_screen(time_to_stop, screen => with ScreenIo = screen.io() {
+    look = palette.for_terminal(ScreenIo.palette())
     var app = App.new(view.room_on(screen.size()), :scatter, Random.below(Int.max_value()))
 
     // `ui.run` would copy the whole dish twice for each event.
     options = ui.Options { uses_mouse: false }
     ui.run_without_undo(options, (edit provider) => with ui.View = edit provider {
-      view.show(edit app, screen.size())
+      view.show(edit app, screen.size(), look)
     })
   })
 

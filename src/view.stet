@@ -4,6 +4,7 @@ import extra/tui { Key, Mods, Run, Style }
 import ./app { App, Room }
 import ./dish { Dish }
 import ./keys
+import ./palette { Palette }
 import ./picture
 
 const tick = 50ms
@@ -49,12 +50,12 @@ const help = """
 
 // This runs again after every key, timer or resize. Fitting the dish again does no harm, and all
 // other changes are made inside a handler.
-pub fn show(edit app: App, screen: (Int, Int)) {
+pub fn show(edit app: App, screen: (Int, Int), palette: Palette) {
   app.fit(room_on(screen))
   if not app.is_paused and ui.every("tick", tick) { app.tick() }
   ui.intercept_keys(event => event is :key(key, mods) and press(edit app, key, mods))
 
-  ui.canvas((edit frame) => picture.draw(edit frame, app.dish, app.cursor))
+  ui.canvas((edit frame) => picture.draw(edit frame, app.dish, app.cursor, palette))
   ui.row(gap: 2, () => {
     ui.styled_text(status(app), wraps: false, width: :fill)
     ui.styled_text(guide_runs([("?", "help"), ("q", "quit")]), wraps: false)

@@ -15,7 +15,9 @@ fn Player.new(screen: (Int, Int) = (80, 24)) -> Player {
 }
 
 fn Player.look(edit self) -> Frame {
-  @session.render((edit provider) => with ui.View = edit provider { show(edit @app, @screen) })
+  @session.render((edit provider) => with ui.View = edit provider {
+    show(edit @app, @screen, palette.for_terminal(:true_color))
+  })
 }
 
 fn Player.press(edit self, keys: Str) {

@@ -9,7 +9,10 @@ import extra/tui
 
 // Plays the program's output on `screen`, which is a terminal emulator, until that shows `text`.
 fn wait_for(terminal: net.Conn, edit screen: tui.Pane, text: Str) {
+  // The mold never stops moving, so the output would never run dry.
+  deadline = Clock.monotonic() + 10s
   while not screen.frame(0).text().contains(text) {
+    if Clock.monotonic() > deadline { panic("it didn't show {text} in time") }
     output = tasks.limit_waits(10s, () => terminal.next()) catch _ { none }
     _ = screen.push(output else panic("it didn't show {text}, but {screen.frame(0).text()}"))
   }
@@ -22,6 +25,11 @@ fn main() {
     output: :terminal,
     rows: 24,
     columns: 80,
+    settings: [
+      exec.EnvVar { name: "TERM", value: "xterm-256color" },
+      exec.EnvVar { name: "COLORTERM", value: "truecolor" },
+      exec.EnvVar { name: "NO_COLOR", value: "" },
+    ],
     input_permit: exec.any_input(),
   }
 
