@@ -52,3 +52,12 @@ test "the dish grows when the terminal does" {
   Stdin.after(300ms, "q")
   expect main() == 0 and last_screen(80, 30).contains("3,360 specks")
 }
+
+test "the help opens and closes while the garden is paused" {
+  run_as_written()
+  keys = each("?", "?x")
+  Stdin.after(100ms, " ")
+  Stdin.after(200ms, keys)
+  Stdin.after(300ms, "\x03")
+  expect main() == 130 and last_screen(80, 24).contains("move diagonally") == (keys == "?")
+}

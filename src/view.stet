@@ -67,15 +67,13 @@ pub fn show(edit app: App, screen: (Int, Int), palette: Palette) {
   }
 }
 
-// Returns whether the key did anything. Any key closes the help, and then does its usual job.
+// Returns whether the key was taken, which Ctrl-C and its like aren't. Any other key closes the
+// help, and then does its usual job.
 fn press(edit app: App, key: Key, mods: Mods) -> Bool {
+  if mods.has_ctrl { return false }
   app.is_showing_help = key == :char('?') and not app.is_showing_help
-  if key is :char('q' | 'Q') {
-    ui.quit()
-  } else {
-    app.apply(keys.action_for(key, mods) else return false)
-  }
-
+  if key is :char('q' | 'Q') { ui.quit() }
+  if keys.action_for(key, mods) is some(action) { app.apply(action) }
   true
 }
 
