@@ -50,6 +50,19 @@ pub spec fn Ground.is_pen(self, pen: Set<Spot>) -> Bool {
   }
 }
 
+// This shows that a pen is what it's meant to be, for the thinnest line that there is.
+pub proof fn a_diagonal_line_makes_a_pen(ground: Ground, above: Set<Spot>) {
+  require every square: Spot {
+    if square.x == square.y { not ground.is_open(square) }
+  }
+
+  require every square: Spot {
+    above.has(square) == (ground.is_open(square) and square.x > square.y)
+  }
+
+  claim ground.is_pen(above)
+}
+
 // Returns whether something on the square `from` can go straight to `to`, in one short move.
 pub fn Ground.can_pass(self, from: Spot, to: Spot) -> Bool {
   // No move leaves a pen or enters one.
