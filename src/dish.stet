@@ -13,8 +13,8 @@ const trail_seepage = Seepage { shared: 13, kept: 225 }
 const smell_seepage = Seepage { shared: 51, kept: 254 }
 const flake_smell = 20_000
 
-// Each speck on a flake takes a bite in each step, so one on a busy route lasts a few minutes.
-pub const bites_per_flake = 300_000
+// Each speck on a flake takes a bite in each step, so one on a busy route lasts several minutes.
+pub const bites_per_flake = 120_000
 pub type Bites = Int where 0 <= it <= bites_per_flake
 
 pub type Dish {

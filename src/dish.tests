@@ -80,6 +80,15 @@ test "with just one flake, the mold doesn't huddle on it" {
   dish.expect_to_stay_lively(4)
 }
 
+test "the dish stays lively after its last flake is eaten" {
+  set_time_limit(120s)
+  var dish = Dish.new(40, 22, 1)
+  for (x, y) in [(8, 5), (30, 7), (18, 16)] { dish.oats.set(Spot { x, y }, 2000) }
+  dish.run(800)
+  expect dish.flake_count() == 0
+  dish.expect_to_stay_lively(3)
+}
+
 fn with_flakes(flakes: [Spot]) -> Dish {
   var dish = Dish.new(40, 22, 1)
   for flake in flakes { dish.drop_oat(flake) }

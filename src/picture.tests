@@ -24,7 +24,8 @@ test "salt and oats are drawn where they lie" {
   expect picture_of(dish).text().lines() == ["()  ::", "  ::"]
 }
 
-expect [300_000, 150_000, 1].map(bites => flake_text(Bites(bites))) == ["()", "oo", "°°"]
+expect [bites_per_flake, bites_per_flake / 2, 1].map(bites => flake_text(Bites(bites)))
+  == ["()", "oo", "°°"]
 
 test "a new dish is dark, and then bright veins stand out from the dark" {
   support = each(ColorSupport.true_color, ColorSupport.ansi256)
