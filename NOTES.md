@@ -11,3 +11,18 @@
 4. Busy routes between flakes thicken and idle ones fade, and a route that I cut finds a way around.
 5. Left alone, the dish stays lively. It never washes out to solid color or shrinks to a dot.
 6. A key answers at once, even while paused, and a paused dish changes only where I touch it.
+
+## Other rules that a user would notice
+- Salt kills the specks and the flake under it. A flake can't be dropped on salt, so only a wipe
+  opens a line. The mold readily takes a gap two squares wide, and seldom a gap of one.
+- A wipe clears three squares by three of everything, specks included, and ends a line being drawn.
+- Lost specks grow back by splitting from living ones, until there are three for each open square.
+  If none are left, the dish stays empty and says how to start over.
+- A flake lasts a few minutes, and less the busier it is. It shows as `()`, `oo` and then `°°`.
+  Dropping one on another makes it whole again. No new flakes appear by themselves.
+- The rim is a wall, so nothing wraps around.
+- Starting over keeps the mood, and a paused garden stays paused. Each start is different.
+- In a larger window the dish grows to the right and down, and salt that touched the old rim runs
+  on to the new one. A smaller window shows the part around the cursor, until the next start fits it.
+- Any key closes the help, and also does its usual job.
+- It exits with 0 after `q`, 130 after Ctrl-C, and 1 if there's no terminal.
