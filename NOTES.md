@@ -17,7 +17,8 @@
   opens a line. The mold readily takes a gap two squares wide, and seldom a gap of one.
 - A wipe clears three squares by three of everything, specks included, and ends a line being drawn.
 - Lost specks grow back by splitting from living ones, until there are three for each open square.
-  If none are left, the dish stays empty and says how to start over.
+  A part that salt seals off never regrows past three for each of its own squares, and one with no
+  specks stays empty. If none are left at all, the screen says how to start over.
 - A flake lasts a few minutes, and less the busier it is. It shows as `()`, `oo` and then `°°`.
   Dropping one on another makes it whole again. No new flakes appear by themselves.
 - The rim is a wall, so nothing wraps around.

@@ -3,6 +3,7 @@ import random { Rng }
 import ./field { Field, Seepage }
 import ./grid { Grid, Spot }
 import ./ground { Ground }
+import ./pens { Pens }
 import ./speck { Speck, Temperament }
 
 const specks_per_square = 3
@@ -161,16 +162,26 @@ fn Dish.feed_specks(edit self) {
 }
 
 // Makes up for specks that were salted or wiped away. A new one splits off from an old one, right
-// where that is, so the mold never springs up on the far side of a line.
+// where that is, so the mold never springs up on the far side of a line. It needs room
+// in its own pen, or a small one would fill up solid with the specks that the rest had lost.
 fn Dish.regrow(edit self) {
   claim every pen: Set<Spot> {
     if (old self).has_no_mold(pen) { @has_no_mold(pen) }
   }
 
   wanted = specks_per_square * @ground.open_count()
+  if @specks.size >= wanted { return }
+
+  pens = Pens(@ground)
+  var room = pens.sizes.map(size => specks_per_square * size)
+  for speck in @specks { room[pens.number_at(speck.at.square())] -= 1 }
+
   for _ in 0..@specks.size.ceil_div(steps_between_splits) {
     if @specks.size >= wanted { return }
     parent = @specks[@rng.below(@specks.size)]
+    pen = pens.number_at(parent.at.square())
+    if room[pen] <= 0 { continue }
+    room[pen] -= 1
     @specks.push(parent.offspring(edit @rng))
   }
 }

@@ -201,12 +201,50 @@ test "wiped mold grows back, but only through a gap in the salt" {
   }
 
   dish.run(400)
-  expect dish.specks.size == 3 * 13 * 12 and dish.specks_where(it => it.x > it.y) == 0
+  expect dish.specks.size == 3 * 13 * 12 / 2 and dish.specks_where(it => it.x > it.y) == 0
   expect dish.squares().all(it => it.x < it.y or dish.trail_on(it) == 0)
 
   dish.wipe(Spot { x: 6, y: 6 })
   dish.run(400)
-  expect dish.specks_where(it => it.x > it.y) > 20
+  expect dish.specks_where(it => it.x > it.y) > 20 and dish.specks.size == 3 * (13 * 12 + 1)
+}
+
+// Returns a dish whose top left 10 by 10 squares are penned in.
+fn with_corner_pen() -> Dish {
+  var dish = Dish.new(20, 14, 1)
+  for i in 0..10 {
+    dish.pour_salt(Spot { x: 10, y: i })
+    dish.pour_salt(Spot { x: i, y: 10 })
+  }
+
+  dish
+}
+
+fn is_in_corner(square: Spot) -> Bool { square.x < 10 and square.y < 10 }
+
+test "a pen doesn't wash out when there's room for more mold outside it" {
+  set_time_limit(120s)
+  var dish = with_corner_pen()
+  is_rest_wiped = each(false, true)
+  for square in dish.squares() {
+    if is_rest_wiped and dish.ground.is_open(square) and not is_in_corner(square) {
+      dish.wipe(square)
+    }
+  }
+
+  dish.grow_to(40, 22)
+  dish.run(600)
+  expect dish.squares().count(it => is_in_corner(it) and dish.trail_on(it) < 450) >= 50
+  expect dish.specks_where(it => is_in_corner(it)) == 300
+  expect dish.specks.size == if is_rest_wiped { 300 } else { 3 * (40 * 22 - 20) }
+}
+
+test "specks grow back on the side of the line that lost them" {
+  var dish = with_corner_pen()
+  first = each(2, 12)
+  for i in 0..25 { dish.wipe(Spot { x: first + i % 5, y: 2 + i / 5 }) }
+  dish.run(100)
+  expect dish.specks_where(it => is_in_corner(it)) == 300 and dish.specks.size == 3 * (20 * 14 - 20)
 }
 
 test "when the food is moved, the artery moves too" {
