@@ -92,9 +92,38 @@ spec fn Dish.has_no_oats(self, squares: Set<Spot>) -> Bool {
   }
 }
 
+// Returns whether every speck in `before` is still there, on the same side of the pen's line, and
+// every new one is on a side that had mold. Specks keep their places in the list as time passes.
+spec fn keep_sides(before: [Speck], after: [Speck], pen: Set<Spot>) -> Bool {
+  after.size >= before.size
+    and every i in 0..before.size {
+      pen.has(after[i].at.square()) == pen.has(before[i].at.square())
+    }
+    and every child in after {
+      any parent in before { pen.has(parent.at.square()) == pen.has(child.at.square()) }
+    }
+}
+
+// Returns whether the only change to the oats is that flakes with a speck on them have shrunk.
+spec fn is_eaten_by(specks: [Speck], before: Grid<Bites>, after: Grid<Bites>) -> Bool {
+  after.width == before.width and after.height() == before.height() and every square: Spot {
+    if before.has(square) and after.at(square) != before.at(square) {
+      after.at(square) < before.at(square) and any speck in specks { speck.at.square() == square }
+    }
+  }
+}
+
 // Lets a moment pass.
 pub fn Dish.step(edit self) {
-  // No speck, trail or smell crosses an unbroken line of salt, and the line never wears away.
+  // No speck crosses an unbroken line of salt, whatever is on either side.
+  claim every pen: Set<Spot> {
+    if @ground.is_pen(pen) { keep_sides(old @specks, @specks, pen) }
+  }
+
+  // A flake is only eaten by a speck that's on it, and none appears by itself.
+  claim is_eaten_by(@specks, old @oats, @oats)
+
+  // No speck, trail or smell gets into a pen that has none, and the line never wears away.
   claim every pen: Set<Spot> {
     if @ground.is_pen(pen) and (old self).has_no_mold(pen) { @has_no_mold(pen) }
   }
@@ -131,6 +160,15 @@ fn Dish.spread_smell(edit self) {
 }
 
 fn Dish.move_specks(edit self) {
+  claim @specks.size == old @specks.size
+  claim every pen: Set<Spot> {
+    if @ground.is_pen(pen) {
+      every i, speck in @specks {
+        pen.has(speck.at.square()) == pen.has((old @specks)[i].at.square())
+      }
+    }
+  }
+
   claim every pen: Set<Spot> {
     if @ground.is_pen(pen) and (old self).has_no_mold(pen) { @has_no_mold(pen) }
   }
@@ -149,6 +187,7 @@ fn Dish.move_specks(edit self) {
 fn Dish.feed_specks(edit self) {
   claim @specks.size == old @specks.size
   claim every i in 0..@specks.size { @specks[i].at == (old @specks)[i].at }
+  claim is_eaten_by(@specks, old @oats, @oats)
 
   for edit speck in @specks {
     square = speck.at.square()
@@ -165,6 +204,11 @@ fn Dish.feed_specks(edit self) {
 // where that is, so the mold never springs up on the far side of a line. It needs room
 // in its own pen, or a small one would fill up solid with the specks that the rest had lost.
 fn Dish.regrow(edit self) {
+  claim (old @specks).is_prefix_of(@specks)
+  claim every child in @specks {
+    any parent in old @specks { parent.at == child.at }
+  }
+
   claim every pen: Set<Spot> {
     if (old self).has_no_mold(pen) { @has_no_mold(pen) }
   }

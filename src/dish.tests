@@ -44,6 +44,37 @@ test "each side of a diagonal line keeps its own specks" {
   }
 }
 
+type Inner = Int where 1 <= it <= 8
+type Bend = Int where -1 <= it <= 1
+
+// Returns a dish with a crooked line of salt from top to bottom, and the line's column in each row.
+fn divided(seed: Int, first: Inner, bends: [Bend; 7]) -> (Dish, List<Int>) {
+  var dish = Dish.new(10, 8, seed), line: List<Int> = [first]
+  for y, bend in bends { line.push((line[y] + bend).clamp(1, 8)) }
+  for y, x in line { dish.pour_salt(Spot { x, y }) }
+  (dish, line)
+}
+
+test "with mold and oats on both sides of a crooked line, no speck changes sides" (
+  seed: u32,
+  mood: Temperament,
+  first: Inner,
+  bends: [Bend; 7],
+) {
+  (start, line) = divided(seed, first, bends)
+  var dish = start
+  dish.temperament = mood
+  flakes = [Spot { x: line[1] - 1, y: 1 }, Spot { x: line[6] + 1, y: 6 }]
+  for flake in flakes { dish.drop_oat(flake) }
+  sides = dish.specks.map(speck => speck.at.square().x < line[speck.at.square().y])
+  for _ in 0..60 {
+    dish.step()
+    expect dish.specks.map(speck => speck.at.square().x < line[speck.at.square().y]) == sides
+  }
+
+  expect flakes.all(flake => dish.oats.at(flake) < bites_per_flake)
+}
+
 // Runs the dish, and looks at it every 400 steps.
 fn Dish.expect_to_stay_lively(edit self, looks: Int) {
   area = @squares().size
