@@ -1,10 +1,12 @@
 // The dish and everything in it. This module knows nothing about the screen.
+part proofs/dish
+
 import random { Rng }
 import ./field { Field, Seepage }
 import ./grid { Grid, Spot }
 import ./ground { Ground }
 import ./pens { Pens }
-import ./speck { Speck, Temperament }
+import ./speck { Speck, Temperament, strongest_trail }
 
 const specks_per_square = 3
 const steps_between_splits = 300
@@ -113,11 +115,45 @@ spec fn is_eaten_by(specks: [Speck], before: Grid<Bites>, after: Grid<Bites>) ->
   }
 }
 
+// Returns whether the only change to the trail is what specks could leave on their own cells.
+spec fn is_marked_by(specks: [Speck], before: Field, after: Field) -> Bool {
+  every cell: Spot {
+    after.levels.has(cell) == before.levels.has(cell)
+      and if before.levels.has(cell) {
+        added = after.at(cell) - before.at(cell)
+        0 <= added <= strongest_trail * specks.count(speck => speck.at.cell() == cell)
+      }
+  }
+}
+
+// Returns whether the only change to the smell is that each flake has soaked its own square.
+spec fn is_scented_by(oats: Grid<Bites>, before: Field, after: Field) -> Bool {
+  every cell: Spot {
+    square = field.square_of(cell)
+    after.levels.has(cell) == before.levels.has(cell)
+      and if before.levels.has(cell) {
+        after.at(cell)
+          == if oats.has(square) and oats.at(square) > 0 { flake_smell } else { before.at(cell) }
+      }
+  }
+}
+
 // Lets a moment pass.
 pub fn Dish.step(edit self) {
   // No speck crosses an unbroken line of salt, whatever is on either side.
   claim every pen: Set<Spot> {
     if @ground.is_pen(pen) { keep_sides(old @specks, @specks, pen) }
+  }
+
+  // Trail starts only under specks, and smell only under flakes. From there they can only seep,
+  // and `field.nothing_seeps_across` shows that seeping stops at a line.
+  claim any marked: Field {
+    is_marked_by(@specks, old @trail, marked) and @trail == marked.seeped(@ground, trail_seepage)
+  }
+
+  claim any scented: Field {
+    is_scented_by(old @oats, old @smell, scented)
+      and @smell == scented.seeped(@ground, smell_seepage)
   }
 
   // A flake is only eaten by a speck that's on it, and none appears by itself.
@@ -144,6 +180,10 @@ pub fn Dish.step(edit self) {
 }
 
 fn Dish.spread_smell(edit self) {
+  claim any scented: Field {
+    is_scented_by(@oats, old @smell, scented) and @smell == scented.seeped(@ground, smell_seepage)
+  }
+
   claim every pen: Set<Spot> {
     if @ground.is_pen(pen) and @has_no_oats(pen) and (old @smell).is_clean(pen) {
       @smell.is_clean(pen)
@@ -151,15 +191,21 @@ fn Dish.spread_smell(edit self) {
   }
 
   for y, row in @oats.rows {
+    invariant is_scented_up_to(Spot { x: 0, y }, @oats, old @smell, @smell)
+
     for x, bites in row {
+      invariant is_scented_up_to(Spot { x, y }, @oats, old @smell, @smell)
+
       if bites > 0 { @smell.fill(Spot { x, y }, flake_smell) }
     }
   }
 
+  prove is_scented_by(@oats, old @smell, @smell)
   @smell = @smell.seeped(@ground, smell_seepage)
 }
 
 fn Dish.move_specks(edit self) {
+  claim is_marked_by(@specks, old @trail, @trail)
   claim @specks.size == old @specks.size
   claim every pen: Set<Spot> {
     if @ground.is_pen(pen) {
@@ -176,7 +222,9 @@ fn Dish.move_specks(edit self) {
   var crowd = field.cells_of(@ground, i32(0))
   for speck in @specks { crowd.set(speck.at.cell(), crowd.at(speck.at.cell()) + 1) }
 
-  for edit speck in @specks {
+  for done, edit speck in @specks {
+    invariant is_marked_by(@specks[..done], old @trail, @trail)
+
     speck.steer(@temperament, @ground, @trail, @smell, edit @rng)
     if speck.advance(@ground, edit crowd, edit @rng) {
       @trail.add(speck.at.cell(), speck.trail_left())

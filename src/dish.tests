@@ -75,6 +75,25 @@ test "with mold and oats on both sides of a crooked line, no speck changes sides
   expect flakes.all(flake => dish.oats.at(flake) < bites_per_flake)
 }
 
+test "a flake across a crooked line adds nothing to the smell of one on this side" (
+  seed: u32,
+  first: Inner,
+  bends: [Bend; 7],
+) {
+  (start, line) = divided(seed, first, bends)
+  var alone = start
+  alone.drop_oat(Spot { x: line[1] - 1, y: 1 })
+  var paired = copy alone
+  paired.drop_oat(Spot { x: line[4] + 1, y: 4 })
+  alone.run(40)
+  paired.run(40)
+  expect alone.smell != paired.smell
+  for y, row in alone.smell.levels.rows {
+    end = line[y / field.square_size] * field.square_size
+    expect row[..end] == paired.smell.levels.rows[y][..end]
+  }
+}
+
 // Runs the dish, and looks at it every 400 steps.
 fn Dish.expect_to_stay_lively(edit self, looks: Int) {
   area = @squares().size

@@ -1,5 +1,7 @@
 // Something that soaks into the ground, seeps outward and fades, such as the mold's trail. It's
 // kept for each cell, and cells are finer than the ground's squares so that veins can be thin.
+part proofs/field
+
 import ./grid { Grid, Spot }
 import ./ground { Ground }
 
@@ -42,6 +44,13 @@ pub fn Field.add(edit self, cell: Spot, amount: u16) {
 
 // Sets every cell of a square.
 pub fn Field.fill(edit self, square: Spot, level: u16) {
+  claim every cell: Spot {
+    @levels.has(cell) == (old @levels).has(cell)
+      and if @levels.has(cell) {
+        @at(cell) == if square_of(cell) == square { level } else { (old self).at(cell) }
+      }
+  }
+
   claim every squares: Set<Spot> {
     if (old self).is_clean(squares) and not squares.has(square) { @is_clean(squares) }
   }
@@ -55,6 +64,16 @@ pub fn Field.fill(edit self, square: Spot, level: u16) {
 pub spec fn Field.is_clean(self, squares: Set<Spot>) -> Bool {
   every cell: Spot {
     if @levels.has(cell) and squares.has(square_of(cell)) { @at(cell) == 0 }
+  }
+}
+
+// Returns whether the two have the same levels on these squares, whatever they have elsewhere.
+pub spec fn Field.matches(self, other: Field, squares: Set<Spot>) -> Bool {
+  every cell: Spot {
+    if squares.has(square_of(cell)) {
+      @levels.has(cell) == other.levels.has(cell)
+        and if @levels.has(cell) { @at(cell) == other.at(cell) }
+    }
   }
 }
 
@@ -80,6 +99,11 @@ fn Field.next_level(self, ground: Ground, seepage: Seepage, cell: Spot) -> u16 {
 
 // Returns the field one step later.
 pub fn Field.seeped(self, ground: Ground, seepage: Seepage) -> Field {
+  claim every cell: Spot {
+    result.levels.has(cell) == @levels.has(cell)
+      and if @levels.has(cell) { result.at(cell) == @next_level(ground, seepage, cell) }
+  }
+
   // Nothing seeps into a pen.
   claim every pen: Set<Spot> {
     if ground.is_pen(pen) and @is_clean(pen) { result.is_clean(pen) }
@@ -91,5 +115,25 @@ pub fn Field.seeped(self, ground: Ground, seepage: Seepage) -> Field {
       @levels.height(),
       cell => @next_level(ground, seepage, cell),
     ),
+  }
+}
+
+// What's outside a pen makes no difference inside it, however much there is on either side.
+pub proof fn nothing_seeps_across(
+  a: Field,
+  b: Field,
+  ground: Ground,
+  seepage: Seepage,
+  pen: Set<Spot>,
+) {
+  require ground.is_pen(pen) and a.matches(b, pen)
+  claim a.seeped(ground, seepage).matches(b.seeped(ground, seepage), pen)
+
+  prove every cell: Spot {
+    if pen.has(square_of(cell)) and a.levels.has(cell) {
+      a.next_level(ground, seepage, cell) == b.next_level(ground, seepage, cell)
+    }
+  } by {
+    next_levels_match(a, b, ground, seepage, pen, cell)
   }
 }

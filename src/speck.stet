@@ -31,6 +31,9 @@ const faint_trail = 256
 const full_vigor = 1536
 type Vigor = Int where 0 <= it <= full_vigor
 
+// The most trail that a speck leaves in a step.
+pub const strongest_trail = faint_trail + full_vigor
+
 pub type Speck {
   pub readonly at: Point,
   heading: Heading,
