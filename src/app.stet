@@ -63,8 +63,20 @@ pub fn App.fit(edit self, room: Room) {
   @dish.grow_to(room.width, room.height)
 }
 
+// A claim can't edit a dish, so it calls this.
+fn stepped(take dish: Dish) -> Dish {
+  dish.step()
+  dish
+}
+
 pub fn App.tick(edit self) {
   claim if old @is_paused { identical(self, old self) }
+  claim @dish.keeps_pens_of(old @dish)
+
+  // It does nothing but step the dish twice, so all of `Dish.step`'s claims cover it.
+  claim if not old @is_paused {
+    identical(self, App { ..old self, dish: stepped(stepped(old @dish)) })
+  }
 
   if @is_paused { return }
   for _ in 0..steps_per_tick { @dish.step() }

@@ -94,6 +94,10 @@ spec fn Dish.has_no_oats(self, squares: Set<Spot>) -> Bool {
   }
 }
 
+spec fn Dish.has_no_food(self, squares: Set<Spot>) -> Bool {
+  @has_no_oats(squares) and @smell.is_clean(squares)
+}
+
 // Returns whether every speck in `before` is still there, on the same side of the pen's line, and
 // every new one is on a side that had mold. Specks keep their places in the list as time passes.
 spec fn keep_sides(before: [Speck], after: [Speck], pen: Set<Spot>) -> Bool {
@@ -138,12 +142,21 @@ spec fn is_scented_by(oats: Grid<Bites>, before: Field, after: Field) -> Bool {
   }
 }
 
+// This is what holds however much time has passed since `before`. No line wears away, no speck
+// crosses one, and no mold or smell gets into a pen that had none.
+pub spec fn Dish.keeps_pens_of(self, before: Dish) -> Bool {
+  @ground == before.ground and every pen: Set<Spot> {
+    if @ground.is_pen(pen) {
+      keep_sides(before.specks, @specks, pen)
+        and (if before.has_no_mold(pen) { @has_no_mold(pen) })
+        and (if before.has_no_food(pen) { @has_no_food(pen) })
+    }
+  }
+}
+
 // Lets a moment pass.
 pub fn Dish.step(edit self) {
-  // No speck crosses an unbroken line of salt, whatever is on either side.
-  claim every pen: Set<Spot> {
-    if @ground.is_pen(pen) { keep_sides(old @specks, @specks, pen) }
-  }
+  claim @keeps_pens_of(old self)
 
   // Trail starts only under specks, and smell only under flakes. From there they can only seep,
   // and `field.nothing_seeps_across` shows that seeping stops at a line.
@@ -158,19 +171,6 @@ pub fn Dish.step(edit self) {
 
   // A flake is only eaten by a speck that's on it, and none appears by itself.
   claim is_eaten_by(@specks, old @oats, @oats)
-
-  // No speck, trail or smell gets into a pen that has none, and the line never wears away.
-  claim every pen: Set<Spot> {
-    if @ground.is_pen(pen) and (old self).has_no_mold(pen) { @has_no_mold(pen) }
-  }
-
-  claim every pen: Set<Spot> {
-    if @ground.is_pen(pen) and (old self).has_no_oats(pen) and (old @smell).is_clean(pen) {
-      @smell.is_clean(pen)
-    }
-  }
-
-  claim @ground == old @ground
 
   @spread_smell()
   @move_specks()
