@@ -39,6 +39,11 @@ pub type App {
 }
   claim @dish.ground.has(@cursor)
 
+  // Only a wipe or a new start opens a line of salt. `apply` says which actions those are.
+  claim every method except [apply, wipe, start_over] {
+    @dish.ground.keeps_lines_of(old @dish.ground)
+  }
+
 pub fn App.new(room: Room, arrangement: Arrangement, seed: Int) -> App {
   var seeds = random.new(seed)
   dish = new_dish(room, arrangement, edit seeds)
@@ -83,6 +88,8 @@ pub fn App.tick(edit self) {
 }
 
 pub fn App.apply(edit self, action: Action) {
+  claim if action is not :wipe | :start_over { @dish.ground.keeps_lines_of(old @dish.ground) }
+
   match action {
     :move(right, down) => @move(right, down)
     :move_far(right, down) => for _ in 0..long_move { @move(right, down) }

@@ -1,4 +1,5 @@
 import ./field
+import ./pens { Pens }
 
 const small = Room { width: 9, height: 7 }
 
@@ -110,4 +111,37 @@ test "any actions work in any dish, however small" (
     app.tick()
     expect app.dish.specks.all(speck => app.dish.ground.is_open(speck.at.square()))
   }
+}
+
+type Event = act(Action) | resize(Extra, Extra)
+type Extra = Int where -3 <= it <= 4
+
+test "no key but a wipe or a new start, and no resizing, joins the two sides of a line" (
+  events: List<Event>,
+) {
+  // The line runs from the right rim to the bottom one, which are those that move.
+  var app = after([:move_far(1, 0), :toggle_line, :move_far(-1, 1), :toggle_line])
+  sides = app.open_squares().map(square => (square, square.x + square.y > 11))
+  for event in events.first_items(20) {
+    match event {
+      :act(:wipe | :start_over) => continue
+      :act(action) => app.apply(action)
+      :resize(right, down) => app.fit(Room { width: 9 + right, height: 7 + down })
+    }
+
+    app.tick()
+    pens = Pens(app.dish.ground)
+    var side_of_pen = Map<Int, Bool>()
+    for (square, is_below) in sides {
+      if not app.dish.ground.is_open(square) { continue }
+      expect side_of_pen.get_or_insert(pens.number_at(square), is_below) == is_below
+    }
+  }
+}
+
+fn App.open_squares(self) -> List<Spot> {
+  width = @dish.ground.width()
+  List
+    .filled_by(width * @dish.ground.height(), i => Spot { x: i % width, y: i / width })
+    .filter(square => @dish.ground.is_open(square))
 }

@@ -52,6 +52,8 @@ pub fn Dish.new(width: Size, height: Size, seed: Int) -> Dish {
 
 // Makes the dish at least this large. The new ground is empty until the mold spreads there.
 pub fn Dish.grow_to(edit self, width: Size, height: Size) {
+  claim @ground.keeps_lines_of(old @ground)
+
   @ground = @ground.grown(width, height)
   @oats = @oats.padded(@ground.width(), @ground.height(), 0)
   @trail = @trail.padded(@ground)
@@ -79,6 +81,7 @@ pub fn Dish.wipe(edit self, square: Spot) {
 // Covers a square in salt, which kills whatever was there.
 pub fn Dish.pour_salt(edit self, square: Spot) {
   claim not @ground.is_open(square)
+  claim @ground.keeps_lines_of(old @ground)
 
   @wipe(square)
   @ground.set_salt(square, true)

@@ -30,6 +30,9 @@ pub fn Ground.grown(self, width: Size, height: Size) -> Ground {
     if @is_open(square) { result.is_open(square) }
   }
 
+  claim result.keeps_lines_of(self)
+  claim result.width() == max(width, @width()) and result.height() == max(height, @height())
+
   salt = grid.made_by(max(width, @width()), max(height, @height()), square => {
     @salt.at(Spot { x: min(square.x, @width() - 1), y: min(square.y, @height() - 1) })
   })
@@ -61,6 +64,30 @@ pub proof fn a_diagonal_line_makes_a_pen(ground: Ground, above: Set<Spot>) {
   }
 
   claim ground.is_pen(above)
+}
+
+// Returns the square itself if it's inside the right and bottom rim, and otherwise the nearest.
+spec fn Ground.nearest(self, square: Spot) -> Spot {
+  Spot { x: min(square.x, @width() - 1), y: min(square.y, @height() - 1) }
+}
+
+// Returns whether all the salt of `before` is still there, and runs on to the rim if that has
+// moved.
+pub spec fn Ground.keeps_lines_of(self, before: Ground) -> Bool {
+  @width() >= before.width() and @height() >= before.height() and every square: Spot {
+    if @is_open(square) { before.is_open(before.nearest(square)) }
+  }
+}
+
+// This shows that `keeps_lines_of` is enough. A pen is still sealed, with less room in it where
+// salt was poured, and more where the rim has moved out.
+pub proof fn a_pen_stays_sealed(before: Ground, after: Ground, pen: Set<Spot>, now: Set<Spot>) {
+  require before.is_pen(pen) and after.keeps_lines_of(before)
+  require every square: Spot {
+    now.has(square) == (after.is_open(square) and pen.has(before.nearest(square)))
+  }
+
+  claim after.is_pen(now)
 }
 
 // Returns whether something on the square `from` can go straight to `to`, in one short move.

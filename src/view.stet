@@ -70,6 +70,10 @@ pub fn show(edit app: App, screen: (Int, Int), palette: Palette) {
 // Returns whether the key was taken, which Ctrl-C and its like aren't. Any other key closes the
 // help, and then does its usual job.
 fn press(edit app: App, key: Key, mods: Mods) -> Bool {
+  claim if key is not :char('w' | 'W' | 'r' | 'R') {
+    app.dish.ground.keeps_lines_of(old app.dish.ground)
+  }
+
   if mods.has_ctrl { return false }
   app.is_showing_help = key == :char('?') and not app.is_showing_help
   if key is :char('q' | 'Q') { ui.quit() }
