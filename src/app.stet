@@ -44,6 +44,9 @@ pub type App {
     @dish.ground.keeps_lines_of(old @dish.ground)
   }
 
+  // Only time or a new start can put a speck, trail or smell anywhere.
+  claim every method except [apply, tick, start_over] { @dish.adds_nothing_to(old @dish) }
+
 pub fn App.new(room: Room, arrangement: Arrangement, seed: Int) -> App {
   var seeds = random.new(seed)
   dish = new_dish(room, arrangement, edit seeds)
@@ -63,6 +66,10 @@ fn new_dish(room: Room, arrangement: Arrangement, edit seeds: Rng) -> Dish {
 // The dish grows to fill a larger window. It keeps its size in a smaller one, so that nothing is
 // lost, until the next start.
 pub fn App.fit(edit self, room: Room) {
+  claim every square: Spot {
+    if (old @dish).ground.has(square) { @dish.matches_at(old @dish, square) }
+  }
+
   if room == @room { return }
   @room = room
   @dish.grow_to(room.width, room.height)
@@ -87,12 +94,37 @@ pub fn App.tick(edit self) {
   for _ in 0..steps_per_tick { @dish.step() }
 }
 
+// Returns whether a square is one of the first `count` that a move from `start` goes over.
+spec fn is_on_way(square: Spot, start: Spot, right: Nudge, down: Nudge, count: Int) -> Bool {
+  distance = max((square.x - start.x).abs(), (square.y - start.y).abs())
+  distance <= count
+    and square.x == start.x + distance * right
+    and square.y == start.y + distance * down
+}
+
+// Returns whether an action may change a square.
+spec fn App.touches(self, action: Action, square: Spot) -> Bool {
+  match action {
+    :move(right, down) => @is_drawing_line and is_on_way(square, @cursor, right, down, 1)
+    :move_far(right, down) =>
+      @is_drawing_line and is_on_way(square, @cursor, right, down, long_move)
+    :drop_oat | :pour_salt | :toggle_line => square == @cursor
+    :wipe => (square.x - @cursor.x).abs() <= 1 and (square.y - @cursor.y).abs() <= 1
+    :change_temperament | :toggle_pause => false
+    :start_over => true
+  }
+}
+
 pub fn App.apply(edit self, action: Action) {
   claim if action is not :wipe | :start_over { @dish.ground.keeps_lines_of(old @dish.ground) }
+  claim if action is not :start_over { @dish.adds_nothing_to(old @dish) }
+  claim every square: Spot {
+    (old self).touches(action, square) or @dish.matches_at(old @dish, square)
+  }
 
   match action {
     :move(right, down) => @move(right, down)
-    :move_far(right, down) => for _ in 0..long_move { @move(right, down) }
+    :move_far(right, down) => @move_far(right, down)
     :drop_oat => @dish.drop_oat(@cursor)
     :pour_salt => @dish.pour_salt(@cursor)
     :toggle_line => @toggle_line()
@@ -109,6 +141,22 @@ fn App.move(edit self, right: Nudge, down: Nudge) {
   if not @dish.ground.has(next) { return }
   @cursor = next
   if @is_drawing_line { @dish.pour_salt(next) }
+}
+
+fn App.move_far(edit self, right: Nudge, down: Nudge) {
+  claim every square: Spot {
+    (old self).touches(:move_far(right, down), square) or @dish.matches_at(old @dish, square)
+  }
+
+  for done in 0..long_move {
+    invariant is_on_way(@cursor, old @cursor, right, down, done)
+    invariant @is_drawing_line == old @is_drawing_line
+    invariant every square: Spot {
+      (old self).touches(:move_far(right, down), square) or @dish.matches_at(old @dish, square)
+    }
+
+    @move(right, down)
+  }
 }
 
 fn App.toggle_line(edit self) {

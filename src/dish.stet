@@ -31,6 +31,8 @@ pub type Dish {
 }
   // No speck is ever on salt, or outside the rim.
   claim every speck in @specks { @ground.is_open(speck.at.square()) }
+  claim @oats.width == @ground.width() and @oats.height() == @ground.height()
+  claim @trail.covers(@ground) and @smell.covers(@ground)
 
 // Returns a dish of this many squares, with an even haze of specks.
 pub fn Dish.new(width: Size, height: Size, seed: Int) -> Dish {
@@ -50,9 +52,35 @@ pub fn Dish.new(width: Size, height: Size, seed: Int) -> Dish {
   Dish { ground: floor, oats, trail: Field.new(floor), smell: Field.new(floor), specks, rng }
 }
 
+// Returns whether no speck, trail or smell has been added or moved since `before`.
+pub spec fn Dish.adds_nothing_to(self, before: Dish) -> Bool {
+  @trail.adds_nothing_to(before.trail)
+    and @smell.adds_nothing_to(before.smell)
+    and every speck in @specks { before.specks.has(speck) }
+}
+
+// Returns whether a square has the same salt, oats, trail, smell and specks in both.
+pub spec fn Dish.matches_at(self, other: Dish, square: Spot) -> Bool {
+  @ground.is_open(square) == other.ground.is_open(square)
+    and @oats.matches_at(other.oats, square)
+    and (every cell: Spot {
+      if field.square_of(cell) == square {
+        @trail.levels.matches_at(other.trail.levels, cell)
+          and @smell.levels.matches_at(other.smell.levels, cell)
+      }
+    })
+    and every speck: Speck {
+      if speck.at.square() == square { @specks.count_of(speck) == other.specks.count_of(speck) }
+    }
+}
+
 // Makes the dish at least this large. The new ground is empty until the mold spreads there.
 pub fn Dish.grow_to(edit self, width: Size, height: Size) {
   claim @ground.keeps_lines_of(old @ground)
+  claim @adds_nothing_to(old self)
+  claim every square: Spot {
+    if (old @ground).has(square) { @matches_at(old self, square) }
+  }
 
   @ground = @ground.grown(width, height)
   @oats = @oats.padded(@ground.width(), @ground.height(), 0)
@@ -70,6 +98,10 @@ pub fn Dish.flake_count(self) -> Int { @oats.rows.sum(row => row.count(bites => 
 // Removes everything from a square.
 pub fn Dish.wipe(edit self, square: Spot) {
   claim every speck in @specks { speck.at.square() != square }
+  claim @adds_nothing_to(old self)
+  claim every other: Spot {
+    if other != square { @matches_at(old self, other) }
+  }
 
   @specks.retain(speck => speck.at.square() != square)
   @oats.set(square, 0)
@@ -81,7 +113,12 @@ pub fn Dish.wipe(edit self, square: Spot) {
 // Covers a square in salt, which kills whatever was there.
 pub fn Dish.pour_salt(edit self, square: Spot) {
   claim not @ground.is_open(square)
+  claim every other: Spot {
+    if other != square { @matches_at(old self, other) }
+  }
+
   claim @ground.keeps_lines_of(old @ground)
+  claim @adds_nothing_to(old self)
 
   @wipe(square)
   @ground.set_salt(square, true)

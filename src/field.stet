@@ -30,6 +30,11 @@ pub type Field { pub readonly levels: Grid<u16> }
 
 pub fn Field.new(ground: Ground) -> Field { Field { levels: cells_of(ground, u16(0)) } }
 
+pub spec fn Field.covers(self, ground: Ground) -> Bool {
+  @levels.width == ground.width() * square_size
+    and @levels.height() == ground.height() * square_size
+}
+
 // Returns the same field on ground that has grown.
 pub fn Field.padded(self, ground: Ground) -> Field {
   Field { levels: @levels.padded(ground.width() * square_size, ground.height() * square_size, 0) }
@@ -70,9 +75,15 @@ pub spec fn Field.is_clean(self, squares: Set<Spot>) -> Bool {
 // Returns whether the two have the same levels on these squares, whatever they have elsewhere.
 pub spec fn Field.matches(self, other: Field, squares: Set<Spot>) -> Bool {
   every cell: Spot {
-    if squares.has(square_of(cell)) {
-      @levels.has(cell) == other.levels.has(cell)
-        and if @levels.has(cell) { @at(cell) == other.at(cell) }
+    if squares.has(square_of(cell)) { @levels.matches_at(other.levels, cell) }
+  }
+}
+
+// Returns whether no cell has more than it had in `before`, and any new cell has none.
+pub spec fn Field.adds_nothing_to(self, before: Field) -> Bool {
+  every cell: Spot {
+    if @levels.has(cell) {
+      @at(cell) <= if before.levels.has(cell) { before.at(cell) } else { 0 }
     }
   }
 }

@@ -32,6 +32,11 @@ pub fn Grid.at<T: Plain>(self, spot: Spot) -> T { @rows[spot.y][spot.x] }
 
 pub fn Grid.set<T: Plain>(edit self, spot: Spot, value: T) { @rows[spot.y][spot.x] = value }
 
+// Returns whether both have the same value at this spot, or neither has the spot.
+pub spec fn Grid.matches_at<T: Plain>(self, other: Grid<T>, spot: Spot) -> Bool {
+  @has(spot) == other.has(spot) and if @has(spot) { identical(@at(spot), other.at(spot)) }
+}
+
 // Returns a grid of this size, with the same values at its top left and `value` elsewhere.
 pub fn Grid.padded<T: Plain>(self, width: Size, height: Size, value: T) -> Grid<T> {
   made_by(width, height, spot => if @has(spot) { @at(spot) } else { value })
