@@ -38,6 +38,7 @@ pub type App {
   seeds: Rng,
 }
   claim @dish.ground.has(@cursor)
+  claim if @is_drawing_line { not @dish.ground.is_open(@cursor) }
 
   // Only a wipe or a new start opens a line of salt. `apply` says which actions those are.
   claim every method except [apply, wipe, start_over] {
@@ -115,11 +116,24 @@ spec fn App.touches(self, action: Action, square: Spot) -> Bool {
   }
 }
 
+// Returns whether the cursor went straight here from `start`, and left salt all of the way.
+spec fn App.has_drawn_from(self, start: Spot, right: Nudge, down: Nudge) -> Bool {
+  count = max((@cursor.x - start.x).abs(), (@cursor.y - start.y).abs())
+  is_on_way(@cursor, start, right, down, count) and every square: Spot {
+    if is_on_way(square, start, right, down, count) { not @dish.ground.is_open(square) }
+  }
+}
+
 pub fn App.apply(edit self, action: Action) {
   claim if action is not :wipe | :start_over { @dish.ground.keeps_lines_of(old @dish.ground) }
   claim if action is not :start_over { @dish.adds_nothing_to(old @dish) }
   claim every square: Spot {
     (old self).touches(action, square) or @dish.matches_at(old @dish, square)
+  }
+
+  // A line that's being drawn has no gaps.
+  claim if old @is_drawing_line and action is :move(right, down) | :move_far(right, down) {
+    @is_drawing_line and @has_drawn_from(old @cursor, right, down)
   }
 
   match action {
@@ -148,7 +162,10 @@ fn App.move_far(edit self, right: Nudge, down: Nudge) {
     (old self).touches(:move_far(right, down), square) or @dish.matches_at(old @dish, square)
   }
 
+  claim if old @is_drawing_line { @has_drawn_from(old @cursor, right, down) }
+
   for done in 0..long_move {
+    invariant if @is_drawing_line { @has_drawn_from(old @cursor, right, down) }
     invariant is_on_way(@cursor, old @cursor, right, down, done)
     invariant @is_drawing_line == old @is_drawing_line
     invariant every square: Spot {
