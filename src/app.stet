@@ -110,7 +110,7 @@ spec fn App.touches(self, action: Action, square: Spot) -> Bool {
     :move_far(right, down) =>
       @is_drawing_line and is_on_way(square, @cursor, right, down, long_move)
     :drop_oat | :pour_salt | :toggle_line => square == @cursor
-    :wipe => (square.x - @cursor.x).abs() <= 1 and (square.y - @cursor.y).abs() <= 1
+    :wipe => square.is_within(1, @cursor)
     :change_temperament | :toggle_pause => false
     :start_over => true
   }

@@ -5,6 +5,10 @@ pub data Spot { x: Int, y: Int }
 
 pub fn Spot.moved(self, right: Int, down: Int) -> Spot { Spot { x: @x + right, y: @y + down } }
 
+pub spec fn Spot.is_within(self, distance: Int, other: Spot) -> Bool {
+  (@x - other.x).abs() <= distance and (@y - other.y).abs() <= distance
+}
+
 pub type Grid<T> { pub readonly width: Size, pub readonly rows: List<List<T>> }
   claim every row in @rows { row.size == @width }
 

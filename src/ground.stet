@@ -17,6 +17,8 @@ pub fn Ground.has(self, square: Spot) -> Bool { @salt.has(square) }
 // Returns whether the square is inside the rim and free of salt.
 pub fn Ground.is_open(self, square: Spot) -> Bool { @has(square) and not @salt.at(square) }
 
+pub spec fn Ground.is_salted(self, square: Spot) -> Bool { @has(square) and @salt.at(square) }
+
 pub fn Ground.open_count(self) -> Int {
   @salt.rows.sum(row => row.count(is_salted => not is_salted))
 }

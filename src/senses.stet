@@ -51,6 +51,19 @@ pub fn touch(ground: Ground, from: Point, heading: Heading, reach: Reach) -> Tou
     }
   }
 
+  // It feels any salt that's under its middle or its tip, and none where there's none.
+  claim if ground.has(from.square())
+      and (ground.is_salted(from.toward(heading, reach / 2).square())
+        or ground.is_salted(from.toward(heading, reach).square())) {
+    result is :salt
+  }
+
+  claim if result is :salt and ground.has(from.square()) {
+    any square: Spot {
+      square.is_within(2, from.square()) and ground.is_salted(square)
+    }
+  }
+
   middle = from.toward(heading, reach / 2)
   tip = from.toward(heading, reach)
   if not ground.has(middle.square()) { return :rim }

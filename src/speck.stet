@@ -87,6 +87,14 @@ fn Speck.give_up_route(edit self, edit rng: Rng) {
   @start_roaming(edit rng)
 }
 
+// `side` is -1 for the left feeler, 0 for the one ahead and 1 for the right.
+spec fn Speck.feels_salt(self, ground: Ground, mood: Temperament, side: Int) -> Bool {
+  senses.touch(ground, @at, u8.wrap(@heading + side * mood.feeler_angle), mood.reach) is :salt
+}
+
+// Returns whether going from one heading to the other is a sixteenth to a quarter turn clockwise.
+spec fn is_right_turn(from: Heading, to: Heading) -> Bool { 16 <= to -% from <= 64 }
+
 // Feels ahead, and turns.
 pub fn Speck.steer(
   edit self,
@@ -97,6 +105,16 @@ pub fn Speck.steer(
   edit rng: Rng,
 ) {
   claim @at == old @at
+
+  // Whatever the trail, the smell and chance, it turns away from salt that's on just one side, and
+  // turns aside from salt that's ahead.
+  spec is_left_salted = (old self).feels_salt(ground, mood, -1)
+  spec is_right_salted = (old self).feels_salt(ground, mood, 1)
+  claim if is_left_salted and not is_right_salted { is_right_turn(old @heading, @heading) }
+  claim if is_right_salted and not is_left_salted { is_right_turn(@heading, old @heading) }
+  claim if (old self).feels_salt(ground, mood, 0) {
+    is_right_turn(old @heading, @heading) or is_right_turn(@heading, old @heading)
+  }
 
   left = senses.touch(ground, @at, @heading -% mood.feeler_angle, mood.reach)
   ahead = senses.touch(ground, @at, @heading, mood.reach)

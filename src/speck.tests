@@ -1,3 +1,5 @@
+import math { tau }
+
 const floor = Ground.new(6, 6)
 const turn_angle = Int(Temperament.curious.turn_angle)
 const nothing = Field.new(floor)
@@ -68,6 +70,66 @@ test "it always turns from salt, even where the trail and the smell lead there" 
   salted.set_salt(Spot { x: 3, y: 2 }, true)
   speck.steer(mood, salted, trail_along(10), trail_along(10), edit rng)
   expect mood.turn_angle - wobble <= speck.heading <= mood.turn_angle + wobble
+}
+
+// Returns the place that's this far from `from`. It doesn't use the table that specks do.
+fn point_toward(from: Point, heading: Int, distance: Int) -> Point {
+  angle = tau * F64(heading) / 256.0
+  Point {
+    x: from.x + (F64(distance) * angle.cos()).round().to_int_clamped(-9999, 9999),
+    y: from.y + (F64(distance) * angle.sin()).round().to_int_clamped(-9999, 9999),
+  }
+}
+
+// Returns how far to the right of its old path a speck aims its next step, in points. One that's
+// right beside a grain may still bump into it.
+fn drift(start: Speck, mood: Temperament, ground: Ground, trail: Field) -> Int {
+  var speck = start, rng = random.new(start.heading)
+  speck.steer(mood, ground, trail, trail, edit rng)
+  next = speck.at.toward(speck.heading, cell_size)
+  rightward = point_toward(Point { x: 0, y: 0 }, start.heading + 64, 1000)
+  ((next.x - start.at.x) * rightward.x + (next.y - start.at.y) * rightward.y) / 1000
+}
+
+// Specks round their sines, so a feeler can be a few points from where `point_toward` puts it.
+fn squares_around(point: Point) -> Set<Spot> {
+  Set.of(
+    [(-8, -8), (8, -8), (-8, 8), (8, 8)].map(
+      ((x, y)) => Point { x: point.x + x, y: point.y + y }.square()
+    )
+  )
+}
+
+test "facing any way, it turns from a grain on either side, though a trail leads there" {
+  (mood, side) = (each(Temperament.all), each(-1, 1))
+  var tried = 0
+  for heading in 0..256 {
+    for i in 0..9 {
+      at = Point { x: 2200 + i % 3 * 340, y: 2200 + i / 3 * 340 }
+      angle = Int(mood.feeler_angle)
+      tip = point_toward(at, heading + side * angle, mood.reach)
+      other_tip = point_toward(at, heading - side * angle, mood.reach)
+      var salted = floor, trail = nothing
+      salted.set_salt(tip.square(), true)
+
+      // The trail is everywhere but under the other feeler, which has to be clear of the grain.
+      for square in 0..36 {
+        trail.fill(Spot { x: square % 6, y: square / 6 }, u16.max_value())
+      }
+
+      trail.fill(other_tip.square(), 0)
+      other_middle = point_toward(at, heading - side * angle, mood.reach / 2)
+      if [at, other_middle, other_tip].any(point => squares_around(point).has(tip.square())) {
+        continue
+      }
+
+      if squares_around(tip).size > 1 { continue }
+      expect side * drift(Speck { at, heading: Heading(heading) }, mood, salted, trail) < -100
+      tried += 1
+    }
+  }
+
+  expect tried > 800
 }
 
 test "it moves into the next cell unless that's full" {
