@@ -107,3 +107,22 @@ pub fn Ground.can_pass(self, from: Spot, to: Spot) -> Bool {
   // A diagonal move has to go around the corner, on one side or the other.
   @is_open(Spot { x: from.x, y: to.y }) or @is_open(Spot { x: to.x, y: from.y })
 }
+
+// Returns whether the two have the same salt and rim this close to a square.
+pub spec fn Ground.matches_near(self, other: Ground, distance: Int, middle: Spot) -> Bool {
+  every square: Spot {
+    if square.is_within(distance, middle) { @salt.matches_at(other.salt, square) }
+  }
+}
+
+pub proof fn passing_ignores_what_is_far(a: Ground, b: Ground, from: Spot, to: Spot) {
+  require a.matches_near(b, 1, from)
+  claim if a.can_pass(from, to) returns in_a and b.can_pass(from, to) returns in_b { in_a == in_b }
+
+  if to.is_within(1, from) {
+    prove a.salt.matches_at(b.salt, to)
+    prove a.salt.matches_at(b.salt, Spot { x: from.x, y: to.y })
+    prove a.salt.matches_at(b.salt, Spot { x: to.x, y: from.y })
+    prove a.is_open(to) == b.is_open(to)
+  }
+}

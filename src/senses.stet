@@ -73,6 +73,29 @@ pub fn touch(ground: Ground, from: Point, heading: Heading, reach: Reach) -> Tou
   :cell(tip.cell())
 }
 
+pub proof fn touch_ignores_what_is_far(
+  a: Ground,
+  b: Ground,
+  from: Point,
+  heading: Heading,
+  reach: Reach,
+) {
+  require a.matches_near(b, 2, from.square())
+  claim if touch(a, from, heading, reach) returns in_a
+      and touch(b, from, heading, reach) returns in_b {
+    in_a == in_b
+  }
+
+  if from.toward(heading, reach / 2) returns middle {
+    prove middle.square().is_within(1, from.square())
+    ground.passing_ignores_what_is_far(a, b, from.square(), middle.square())
+    if from.toward(heading, reach) returns tip {
+      prove tip.square().is_within(2, from.square())
+      ground.passing_ignores_what_is_far(a, b, middle.square(), tip.square())
+    }
+  }
+}
+
 // What a feeler reports: salt, or how tempting the place is.
 pub type Feeling = salt | lure(Size)
 

@@ -1,4 +1,6 @@
 // One speck of mold, and all that it decides.
+part nearness, proofs/speck
+
 import random { Rng }
 import ./field { Field }
 import ./grid { Grid, Spot }
@@ -116,6 +118,13 @@ pub fn Speck.steer(
     is_right_turn(old @heading, @heading) or is_right_turn(@heading, old @heading)
   }
 
+  @turn(mood, @sense(mood, ground, trail, smell), edit rng)
+}
+
+// All that a speck knows of the dish when it steers.
+data Sensed { feelings: Feelings, is_blocked: Bool }
+
+fn Speck.sense(self, mood: Temperament, ground: Ground, trail: Field, smell: Field) -> Sensed {
   left = senses.touch(ground, @at, @heading -% mood.feeler_angle, mood.reach)
   ahead = senses.touch(ground, @at, @heading, mood.reach)
   right = senses.touch(ground, @at, @heading +% mood.feeler_angle, mood.reach)
@@ -125,6 +134,11 @@ pub fn Speck.steer(
     right: @feel(right, trail, smell),
   }
 
+  Sensed { feelings, is_blocked: ahead is :salt | :rim }
+}
+
+fn Speck.turn(edit self, mood: Temperament, sensed: Sensed, edit rng: Rng) {
+  feelings = sensed.feelings
   match feelings.choose_turn(rng.below(2) == 0) {
     :left => @heading -%= mood.turn_angle
     :straight => {}
@@ -132,7 +146,7 @@ pub fn Speck.steer(
   }
 
   @heading +%= any_turn(wobble, edit rng)
-  if ahead is :salt | :rim {
+  if sensed.is_blocked {
     @give_up_route(edit rng)
   } else if @roaming > 0 {
     @roaming -= 1
