@@ -1,3 +1,5 @@
+import ./arrangement { Arrangement }
+
 fn Dish.run(edit self, steps: Int) {
   for _ in 0..steps { @step() }
 }
@@ -96,14 +98,15 @@ test "a flake across a crooked line adds nothing to the smell of one on this sid
 
 // Runs the dish, and looks at it every 400 steps.
 fn Dish.expect_to_stay_lively(edit self, looks: Int) {
-  area = @squares().size
+  open = @squares().filter(square => @ground.is_open(square))
+  area = open.size
   for _ in 0..looks {
-    before = @veins()
+    (before, places) = (@veins(), @specks.map(speck => speck.at.square()))
     @run(400)
     veins = @veins()
 
     // It hasn't washed out, since at least half of the dish is dark.
-    expect @squares().count(square => @trail_on(square) < 450) >= area / 2
+    expect open.count(square => @trail_on(square) < 450) >= area / 2
 
     // It hasn't shrunk, since there are veins, and no patch of 5 by 5 has a third of the specks.
     expect veins.size >= area / 20
@@ -112,8 +115,16 @@ fn Dish.expect_to_stay_lively(edit self, looks: Int) {
       in_patch < @specks.size / 3
     })
 
-    // It hasn't frozen, since a tenth of the veins are new.
-    expect veins.difference(before).size >= veins.size / 10
+    // It hasn't frozen, since most specks have traveled and a tenth of the veins are new. Routes
+    // between flakes are meant to settle, so they needn't be new.
+    var traveled = 0
+    for i, place in places {
+      now = @specks[i].at.square()
+      if max((now.x - place.x).abs(), (now.y - place.y).abs()) > 2 { traveled += 1 }
+    }
+
+    expect traveled > places.size / 2
+    if @flake_count() < 2 { expect veins.difference(before).size >= veins.size / 10 }
   }
 }
 
@@ -137,6 +148,66 @@ test "the dish stays lively after its last flake is eaten" {
   dish.run(800)
   expect dish.flake_count() == 0
   dish.expect_to_stay_lively(3)
+}
+
+// Returns a dish in this mood. Each mood has its own shape of dish and its own seed.
+fn shaped_for(mood: Temperament, first_seed: Int) -> Dish {
+  (width, height) = match mood {
+    :curious => (56, 16)
+    :restless => (26, 32)
+    :calm => (44, 24)
+  }
+
+  var dish = Dish.new(width, height, first_seed + Int(mood))
+  dish.temperament = mood
+  dish
+}
+
+fn expect_layout_to_stay_lively(layout: Arrangement, seed: Int) {
+  var dish = shaped_for(each(Temperament.all), seed), rng = random.new(seed)
+  layout.lay_out(edit dish, edit rng)
+  dish.expect_to_stay_lively(4)
+}
+
+test "scattered oats stay lively, in every mood" {
+  set_time_limit(120s)
+  expect_layout_to_stay_lively(:scatter, 10)
+}
+
+test "the ring stays lively, in every mood" {
+  set_time_limit(120s)
+  expect_layout_to_stay_lively(:ring, 20)
+}
+
+test "the maze stays lively, in every mood" {
+  set_time_limit(120s)
+  expect_layout_to_stay_lively(:maze, 30)
+}
+
+test "a dish that's split by a diagonal line and strewn with salt stays lively, in every mood" {
+  set_time_limit(120s)
+  var dish = shaped_for(each(Temperament.all), 40), rng = random.new(40)
+  (width, height) = (dish.ground.width(), dish.ground.height())
+  dish.run(100)
+  for square in dish.squares() {
+    if square.x - width / 2 == square.y - height / 2 or rng.below(30) == 0 {
+      dish.pour_salt(square)
+    }
+  }
+
+  dish.expect_to_stay_lively(4)
+}
+
+test "a cup of salt around the only flake doesn't trap the mold, in any mood" {
+  set_time_limit(120s)
+  var dish = shaped_for(each(Temperament.all), 50)
+  flake = Spot { x: 12, y: 8 }
+  dish.drop_oat(flake)
+  for i in -3..=3 {
+    for (right, down) in [(-3, i), (i, -3), (i, 3)] { dish.pour_salt(flake.moved(right, down)) }
+  }
+
+  dish.expect_to_stay_lively(4)
 }
 
 fn with_flakes(flakes: [Spot]) -> Dish {
