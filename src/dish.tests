@@ -228,13 +228,13 @@ fn Dish.traffic(edit self, steps: Int) -> Grid<Int> {
   grid.made_by(totals.width, totals.height(), it => totals.at(it) / 20)
 }
 
-// Returns whether an unbroken vein joins two squares.
-fn is_linked(traffic: Grid<Int>, from: Spot, to: Spot) -> Bool {
+// Returns whether an unbroken vein joins two squares, without slipping through a diagonal line.
+fn Dish.is_linked(self, traffic: Grid<Int>, from: Spot, to: Spot) -> Bool {
   var seen = Set.of([from]), waiting: List<Spot> = [from]
   while waiting.pop() is some(square) {
     for i in 0..9 {
       next = square.moved(i % 3 - 1, i / 3 - 1)
-      if traffic.has(next) and traffic.at(next) > 900 and not seen.has(next) {
+      if @ground.can_pass(square, next) and traffic.at(next) > 900 and not seen.has(next) {
         seen.add(next)
         waiting.push(next)
       }
@@ -258,7 +258,7 @@ test "an artery grows between two flakes, wherever they are, and the rest stays 
   var dish = with_flakes([west, east])
   dish.run(400)
   traffic = dish.traffic(400)
-  expect is_linked(traffic, west, east)
+  expect dish.is_linked(traffic, west, east)
   expect busiest(traffic, 20, fed - 3, fed + 3) > 2 * busiest(traffic, 20, idle - 3, idle + 3)
 }
 
@@ -273,12 +273,70 @@ test "an artery that's cut by salt finds a way around" {
   var dish = with_flakes([west, east])
   dish.run(800)  // Until about now, rival routes are still competing.
   before = dish.traffic(400)
-  expect is_linked(before, west, east) and busiest(before, 20, 6, 16) > 2 * detour(before)
+  expect dish.is_linked(before, west, east) and busiest(before, 20, 6, 16) > 2 * detour(before)
 
   for y in 6..=16 { dish.pour_salt(Spot { x: 20, y }) }
   dish.run(400)
   after = dish.traffic(400)
-  expect is_linked(after, west, east) and detour(after) > 2 * detour(before)
+  expect dish.is_linked(after, west, east) and detour(after) > 2 * detour(before)
+}
+
+// Returns the square that's this far along a dish's longer side from its middle, and this far
+// across.
+fn Dish.from_middle(self, along: Int, across: Int) -> Spot {
+  middle = Spot { x: @ground.width() / 2, y: @ground.height() / 2 }
+  if @ground.width() > @ground.height() {
+    middle.moved(along, across)
+  } else {
+    middle.moved(across, along)
+  }
+}
+
+// Returns the traffic on the busiest square of a stretch that goes across the dish's middle.
+fn Dish.busiest_across(self, traffic: Grid<Int>, first: Int, last: Int) -> Int {
+  var most = 0
+  for across in first..=last { most = max(most, traffic.at(@from_middle(0, across))) }
+  most
+}
+
+test "in every mood, an artery finds a way around a diagonal cut" {
+  set_time_limit(120s)
+  var dish = shaped_for(each(Temperament.all), 60)
+  (start, end) = (dish.from_middle(-9, 0), dish.from_middle(9, 0))
+  for flake in [start, end] { dish.drop_oat(flake) }
+  dish.run(800)
+  before = dish.traffic(400)
+  expect dish.is_linked(before, start, end)
+
+  for i in -4..=4 { dish.pour_salt(dish.from_middle(i, i)) }
+  dish.run(600)
+  after = dish.traffic(400)
+  expect dish.is_linked(after, start, end)
+}
+
+test "in every mood, the artery follows the food, and its old route fades" {
+  set_time_limit(120s)
+  var dish = shaped_for(each(Temperament.all), 70)
+  for side in [-1, 1] {
+    (start, end) = (dish.from_middle(-8, 5 * side), dish.from_middle(8, 5 * side))
+    for flake in [start, end] { dish.drop_oat(flake) }
+    dish.run(800)
+    traffic = dish.traffic(400)
+    fed = dish.busiest_across(traffic, 5 * side - 2, 5 * side + 2)
+    idle = dish.busiest_across(traffic, -5 * side - 2, -5 * side + 2)
+    expect dish.is_linked(traffic, start, end) and fed > 2 * idle
+    for flake in [start, end] { dish.wipe(flake) }
+  }
+}
+
+test "in every mood, veins wind through the maze to link all of its flakes" {
+  set_time_limit(120s)
+  var dish = shaped_for(each(Temperament.all), 80), rng = random.new(80)
+  Arrangement.maze.lay_out(edit dish, edit rng)
+  flakes = dish.squares().filter(square => dish.oats.at(square) > 0)
+  dish.run(800)
+  traffic = dish.traffic(400)
+  expect flakes.all(flake => dish.is_linked(traffic, flakes[0], flake))
 }
 
 test "a flake is eaten away, unless a ring of salt protects it" {
@@ -380,7 +438,7 @@ test "when the food is moved, the artery moves too" {
   for flake in [west, east] { dish.drop_oat(flake) }
   dish.run(800)
   after = dish.traffic(400)
-  expect is_linked(after, west, east)
+  expect dish.is_linked(after, west, east)
   expect busiest(after, 20, 13, 19) > 2 * busiest(before, 20, 13, 19)
   expect busiest(after, 20, 2, 8) < busiest(before, 20, 2, 8) / 2
 }
