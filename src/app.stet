@@ -167,7 +167,6 @@ fn App.move_far(edit self, right: Nudge, down: Nudge) {
   for done in 0..long_move {
     invariant if @is_drawing_line { @has_drawn_from(old @cursor, right, down) }
     invariant is_on_way(@cursor, old @cursor, right, down, done)
-    invariant @is_drawing_line == old @is_drawing_line
     invariant every square: Spot {
       (old self).touches(:move_far(right, down), square) or @dish.matches_at(old @dish, square)
     }

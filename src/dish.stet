@@ -231,8 +231,6 @@ fn Dish.spread_smell(edit self) {
   }
 
   for y, row in @oats.rows {
-    invariant is_scented_up_to(Spot { x: 0, y }, @oats, old @smell, @smell)
-
     for x, bites in row {
       invariant is_scented_up_to(Spot { x, y }, @oats, old @smell, @smell)
 
@@ -240,7 +238,6 @@ fn Dish.spread_smell(edit self) {
     }
   }
 
-  prove is_scented_by(@oats, old @smell, @smell)
   @smell = @smell.seeped(@ground, smell_seepage)
 }
 

@@ -120,9 +120,7 @@ pub proof fn passing_ignores_what_is_far(a: Ground, b: Ground, from: Spot, to: S
   claim if a.can_pass(from, to) returns in_a and b.can_pass(from, to) returns in_b { in_a == in_b }
 
   if to.is_within(1, from) {
-    prove a.salt.matches_at(b.salt, to)
     prove a.salt.matches_at(b.salt, Spot { x: from.x, y: to.y })
     prove a.salt.matches_at(b.salt, Spot { x: to.x, y: from.y })
-    prove a.is_open(to) == b.is_open(to)
   }
 }

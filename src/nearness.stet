@@ -99,7 +99,6 @@ pub proof fn moving_ignores_what_is_far(
   }
 
   if speck.at.toward(speck.heading, cell_size) returns next {
-    prove next.cell().is_within(1, speck.at.cell())
     ground.passing_ignores_what_is_far(a, b, speck.at.square(), next.square())
   }
 }

@@ -27,7 +27,4 @@ proof fn stays_in_pen(ground: Ground, pen: Set<Spot>, cell: Spot, next: Spot) {
   require ground.is_pen(pen) and pen.has(square_of(cell))
   require (next.x - cell.x).abs() + (next.y - cell.y).abs() == 1
   claim if ground.is_open(square_of(next)) { pen.has(square_of(next)) }
-
-  (from, to) = (square_of(cell), square_of(next))
-  prove to == from or (to.x - from.x).abs() + (to.y - from.y).abs() == 1
 }
