@@ -3,6 +3,10 @@
 ## Open questions about the spec
 - What makes a line of salt unbroken? Here its grains may touch at a side or only at a corner, and
   the rim of the dish can close it off.
+- Is it washing out if one small part of the dish is solid? Here a sealed part never regrows past
+  its share, but it keeps all the specks that it was closed on. And if the window grows a lot, a box
+  with a gap of one square can fill up, and takes minutes to drain.
+- Is a settled network lively? Here it is, so long as specks keep traveling along it.
 
 ## Rules that must always hold
 1. Nothing crosses an unbroken line of salt, even a diagonal one: no speck, no trail and no smell.

@@ -31,20 +31,49 @@ with food at both ends outgrows one that leads nowhere. Now and then a speck ign
 roams, which is how new flakes and detours are found. src/speck.stet has these rules.
 
 ## What's proved
-These hold for every call that returns.
-- A speck is never on salt, and no move takes it across an unbroken line, even a diagonal one.
-- As time passes, a sealed-off area with no mold in it gets no speck and no trail. If it has no oats
-  and no smell of them, no smell gets in. Time never removes salt.
-- A feeler reaches at most two squares, and never to the far side of a line.
-- Given what its feelers report, a speck never chooses to turn toward salt unless all three touch
-  it, and turns away from salt that's on just one side. With no salt about, it chooses the strongest
-  lure. Turning that choice into a heading, with a little wobble, is only tested.
-- The cursor stays in the dish, and time doesn't change a paused garden.
+These hold for every call that returns. A *pen* is any area that salt and the rim seal off, even
+with grains that touch only at their corners.
+
+**Nothing crosses a line of salt.**
+- A speck is never on salt. As time passes, every speck stays on its side of every line, and a new
+  one is only born on a side that has mold.
+- Trail starts only under specks, and smell only under flakes. Then they seep, and what seeps in a
+  pen doesn't depend on what's outside it. A flake is only eaten by a speck that's on it.
+- So a pen with no mold gets none, and one with no oats or smell gets no smell.
+- Only a wipe or a new start removes salt, and only `w` and `r` ask for those. When the dish grows,
+  a pen that the rim closed is still sealed. Neither growth nor any key but `r` adds or moves a
+  speck, trail or smell.
+- A line that's drawn has salt on every square that the cursor went over.
+
+**Salt repels.** A feeler reports salt that's under its middle or its tip, and never reports it if
+there's none within two squares. With salt on just one side, the speck's heading turns the other
+way by at least a sixteenth of a turn, whatever the trail, the smell and chance. With salt ahead, it
+turns aside as far. This is about steering: a bump or a meal can then face it any way. That headings
+point where they should on the screen is only tested.
+
+**A speck acts only on what's near it.** Given the same random numbers, it steers the same way
+whatever the salt, trail and smell are more than two squares off, and whatever trail and smell lie
+across a line. Its move depends only on the squares and cells next to it. With no salt about, it
+chooses the strongest lure that its feelers report. Two things are still shared by the whole dish:
+the random numbers, and the count that says when specks may split.
+
+**The dish changes only by time or touch.** A tick is two steps of the dish and nothing else, and
+changes nothing while it's paused. An action other than starting over changes only the squares that
+it's aimed at. Resizing changes no square that was already there. The cursor stays in the dish.
+
+The proofs stop at the function that takes a key, and at the garden's own methods. They don't cover
+how the terminal's events reach those, or what's drawn.
 
 ## What's only tested
-- On a few seeded dishes: veins form, link flakes, follow food that's moved, thin out where they're
-  idle, and find a way around salt. Left alone, the dish doesn't wash out, shrink to a dot or freeze.
-- A drawn line of salt has no gaps, and stays unbroken when the window grows.
+The tests of routes and liveliness use fixed seeds and run for up to 100 seconds of the dish's time.
+- In every mood, on several seeds and shapes of dish: veins link flakes, follow food that's moved,
+  thin out where they're idle, find a way around a cut and wind through the maze.
+- Left alone, the dish doesn't wash out, shrink to a dot or freeze. That's tried from every layout
+  in every mood, and with a line, loose grains and a cup of salt.
+- Specks grow back only in a pen that has room, so it doesn't fill up solid. Finding the pens is
+  checked for every pattern of salt on four squares by three.
+- A speck's heading follows trail and smell. It turns from a grain on either side, for every heading
+  and mood.
 - The keys, the picture and resizing, and that the built program answers keys promptly.
 
 Indexes and arithmetic that the compiler doesn't prove safe are checked as the program runs.
