@@ -74,6 +74,8 @@ fn press(edit app: App, key: Key, mods: Mods) -> Bool {
     app.dish.ground.keeps_lines_of(old app.dish.ground)
   }
 
+  claim if key is not :char('r' | 'R') { app.dish.adds_nothing_to(old app.dish) }
+
   if mods.has_ctrl { return false }
   app.is_showing_help = key == :char('?') and not app.is_showing_help
   if key is :char('q' | 'Q') { ui.quit() }
