@@ -426,6 +426,38 @@ test "specks grow back on the side of the line that lost them" {
   expect dish.specks_where(it => is_in_corner(it)) == 300 and dish.specks.size == 3 * (20 * 14 - 20)
 }
 
+test "a box doesn't fill up solid when a gap opens it onto bare ground" {
+  set_time_limit(120s)
+  var dish = with_corner_pen()
+  for square in dish.squares() {
+    if dish.ground.is_open(square) and not is_in_corner(square) { dish.wipe(square) }
+  }
+
+  dish.grow_to(40, 22)
+  for y in 0..each(1, 3) { dish.wipe(Spot { x: 10, y: 4 + y }) }
+  for _ in 0..6 {
+    dish.run(400)
+    expect dish.specks_where(it => is_in_corner(it)) <= 2 * 300
+    expect dish.squares().count(it => is_in_corner(it) and dish.trail_on(it) < 450) >= 40
+  }
+
+  expect dish.specks.size == 3 * dish.ground.open_count()
+}
+
+test "the old part of a dish doesn't wash out when the window grows" {
+  set_time_limit(120s)
+  var dish = Dish.new(20, 14, 1)
+  old_part = dish.squares()
+  dish.run(200)
+  dish.grow_to(60, 40)
+  for _ in 0..3 {
+    dish.run(400)
+    expect old_part.count(it => dish.trail_on(it) < 450) >= old_part.size / 2
+  }
+
+  expect dish.specks.size == 3 * 60 * 40
+}
+
 test "when the food is moved, the artery moves too" {
   set_time_limit(120s)
   old_flakes = [Spot { x: 11, y: 5 }, Spot { x: 28, y: 5 }]
