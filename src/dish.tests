@@ -458,6 +458,45 @@ test "the old part of a dish doesn't wash out when the window grows" {
   expect dish.specks.size == 3 * 60 * 40
 }
 
+type BoxSide = Int where 6 <= it <= 11
+type Gap = Int where 0 <= it <= 3
+type Loss = wiped | grown | wiped_and_grown
+
+test "no box gets overcrowded, whatever its gap and however room is made outside it" (
+  seed: u32,
+  mood: Temperament,
+  size: (BoxSide, BoxSide),
+  corner: (Inner, Inner),
+  gap: Gap,
+  loss: Loss,
+) {
+  set_time_limit(120s)
+  (left, top) = corner
+  (right, bottom) = (left + size.0, top + size.1)
+  (width, height) = (30, 22)
+  var dish = Dish.new(width, height, seed)
+  if loss is not :wiped { dish = Dish.new(right + 2, bottom + 2, seed) }
+  dish.temperament = mood
+  box = Set.of(dish.squares().filter(it => left <= it.x < right and top <= it.y < bottom))
+  for square in dish.squares() {
+    if box.has(square) { continue }
+    if left - 1 <= square.x <= right and top - 1 <= square.y <= bottom {
+      dish.pour_salt(square)
+    } else if loss is not :grown {
+      dish.wipe(square)
+    }
+  }
+
+  for y in top + 2..top + 2 + gap { dish.wipe(Spot { x: right, y }) }
+  dish.grow_to(width, height)
+  for _ in 0..5 {
+    dish.run(100)
+
+    // It starts with 3 for each square. At 9, a box is solid but for its edges.
+    expect dish.specks_where(it => box.has(it)) < 9 * box.size
+  }
+}
+
 test "when the food is moved, the artery moves too" {
   set_time_limit(120s)
   old_flakes = [Spot { x: 11, y: 5 }, Spot { x: 28, y: 5 }]
