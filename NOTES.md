@@ -4,8 +4,7 @@
 - What makes a line of salt unbroken? Here its grains may touch at a side or only at a corner, and
   the rim of the dish can close it off.
 - Is it washing out if one small part of the dish is solid? Here a sealed part never regrows past
-  its share, but it keeps all the specks that it was closed on. And if the window grows a lot, a box
-  with a gap of one square can fill up, and takes minutes to drain.
+  its share, but it keeps all the specks that it was closed on.
 - Is a settled network lively? Here it is, so long as specks keep traveling along it.
 
 ## Rules that must always hold
@@ -21,8 +20,10 @@
   opens a line. The mold readily takes a gap two squares wide, and seldom a gap of one.
 - A wipe clears three squares by three of everything, specks included, and ends a line being drawn.
 - Lost specks grow back by splitting from living ones, until there are three for each open square.
-  A part that salt seals off never regrows past three for each of its own squares, and one with no
-  specks stays empty. If none are left at all, the screen says how to start over.
+  A speck splits only where the squares within six steps of it have fewer than that, so new mold
+  grows at the thin edges. A part that salt seals off never regrows past three for each of its own
+  squares, and one with no specks stays empty. If none are left at all, the screen says how to
+  start over.
 - A flake lasts a few minutes, and less the busier it is. It shows as `()`, `oo` and then `°°`.
   Dropping one on another makes it whole again. No new flakes appear by themselves.
 - The rim is a wall, so nothing wraps around.

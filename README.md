@@ -70,8 +70,9 @@ The tests of routes and liveliness use fixed seeds and run for up to 100 seconds
   thin out where they're idle, find a way around a cut and wind through the maze.
 - Left alone, the dish doesn't wash out, shrink to a dot or freeze. That's tried from every layout
   in every mood, and with a line, loose grains and a cup of salt.
-- Specks grow back only in a pen that has room, so it doesn't fill up solid. Finding the pens is
-  checked for every pattern of salt on four squares by three.
+- Specks grow back only where there's room, so a wipe or a larger window doesn't fill up a pen, a
+  box with a gap or the old part of the dish. Finding the pens is checked for every pattern of salt
+  on four squares by three.
 - A speck's heading follows trail and smell. It turns from a grain on either side, for every heading
   and mood.
 - The keys, the picture and resizing, and that the built program answers keys promptly.

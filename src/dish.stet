@@ -2,14 +2,16 @@
 part proofs/dish
 
 import random { Rng }
+import ./crowding { Crowding, specks_per_square }
 import ./field { Field, Seepage }
 import ./grid { Grid, Spot }
 import ./ground { Ground }
-import ./pens { Pens }
 import ./speck { Speck, Temperament, strongest_trail }
 
-const specks_per_square = 3
-const steps_between_splits = 300
+// While the dish is short of specks, each tries to split about this often. Most are in a vein, and
+// find no room.
+const steps_between_tries = 75
+
 const trail_seepage = Seepage { shared: 13, kept: 225 }
 
 // The smell of a flake carries for about five squares.
@@ -287,7 +289,7 @@ fn Dish.feed_specks(edit self) {
 
 // Makes up for specks that were salted or wiped away. A new one splits off from an old one, right
 // where that is, so the mold never springs up on the far side of a line. It needs room
-// in its own pen, or a small one would fill up solid with the specks that the rest had lost.
+// where it is, or one part of the dish would fill up solid with the specks that the rest had lost.
 fn Dish.regrow(edit self) {
   claim (old @specks).is_prefix_of(@specks)
   claim every child in @specks {
@@ -301,16 +303,12 @@ fn Dish.regrow(edit self) {
   wanted = specks_per_square * @ground.open_count()
   if @specks.size >= wanted { return }
 
-  pens = Pens(@ground)
-  var room = pens.sizes.map(size => specks_per_square * size)
-  for speck in @specks { room[pens.number_at(speck.at.square())] -= 1 }
-
-  for _ in 0..@specks.size.ceil_div(steps_between_splits) {
+  var crowds = Crowding(@ground, @specks)
+  for _ in 0..@specks.size.ceil_div(steps_between_tries) {
     if @specks.size >= wanted { return }
     parent = @specks[@rng.below(@specks.size)]
-    pen = pens.number_at(parent.at.square())
-    if room[pen] <= 0 { continue }
-    room[pen] -= 1
+    if not crowds.has_room_at(@ground, parent.at.square()) { continue }
+    crowds.add(parent.at.square())
     @specks.push(parent.offspring(edit @rng))
   }
 }

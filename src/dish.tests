@@ -426,6 +426,13 @@ test "specks grow back on the side of the line that lost them" {
   expect dish.specks_where(it => is_in_corner(it)) == 300 and dish.specks.size == 3 * (20 * 14 - 20)
 }
 
+// A vein may carry any number of specks into a box for a while, so these tests count births.
+fn Dish.step_and_count_births(edit self, is_counted: fn(Spot) -> Bool) -> Int {
+  before = @specks.size
+  @step()
+  @specks[before..].count(speck => is_counted(speck.at.square()))
+}
+
 test "a box doesn't fill up solid when a gap opens it onto bare ground" {
   set_time_limit(120s)
   var dish = with_corner_pen()
@@ -435,9 +442,13 @@ test "a box doesn't fill up solid when a gap opens it onto bare ground" {
 
   dish.grow_to(40, 22)
   for y in 0..each(1, 3) { dish.wipe(Spot { x: 10, y: 4 + y }) }
+  var born_inside = 0
   for _ in 0..6 {
-    dish.run(400)
-    expect dish.specks_where(it => is_in_corner(it)) <= 2 * 300
+    for _ in 0..400 {
+      born_inside += dish.step_and_count_births(it => is_in_corner(it))
+    }
+
+    expect born_inside <= 300  // It started with that many.
     expect dish.squares().count(it => is_in_corner(it) and dish.trail_on(it) < 450) >= 40
   }
 
@@ -462,7 +473,7 @@ type BoxSide = Int where 6 <= it <= 11
 type Gap = Int where 0 <= it <= 3
 type Loss = wiped | grown | wiped_and_grown
 
-test "no box gets overcrowded, whatever its gap and however room is made outside it" (
+test "regrowth never overcrowds a box, whatever its gap and however room is made outside it" (
   seed: u32,
   mood: Temperament,
   size: (BoxSide, BoxSide),
@@ -489,11 +500,11 @@ test "no box gets overcrowded, whatever its gap and however room is made outside
 
   for y in top + 2..top + 2 + gap { dish.wipe(Spot { x: right, y }) }
   dish.grow_to(width, height)
-  for _ in 0..5 {
-    dish.run(100)
-
+  for _ in 0..500 {
     // It starts with 3 for each square. At 9, a box is solid but for its edges.
-    expect dish.specks_where(it => box.has(it)) < 9 * box.size
+    if dish.step_and_count_births(it => box.has(it)) > 0 {
+      expect dish.specks_where(it => box.has(it)) < 9 * box.size
+    }
   }
 }
 

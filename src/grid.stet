@@ -5,6 +5,9 @@ pub data Spot { x: Int, y: Int }
 
 pub fn Spot.moved(self, right: Int, down: Int) -> Spot { Spot { x: @x + right, y: @y + down } }
 
+// Returns the four spots that share a side with this one.
+pub fn Spot.sides(self) -> [Spot; 4] { [@moved(-1, 0), @moved(1, 0), @moved(0, -1), @moved(0, 1)] }
+
 pub spec fn Spot.is_within(self, distance: Int, other: Spot) -> Bool {
   (@x - other.x).abs() <= distance and (@y - other.y).abs() <= distance
 }

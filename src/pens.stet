@@ -30,8 +30,7 @@ fn Pens.add(edit self, ground: Ground, start: Spot) {
   @numbers.set(start, @sizes.size)
   while waiting.pop() is some(square) {
     size += 1
-    for (right, down) in [(-1, 0), (1, 0), (0, -1), (0, 1)] {
-      next = square.moved(right, down)
+    for next in square.sides() {
       if @lacks(ground, next) {
         @numbers.set(next, @sizes.size)
         waiting.push(next)
