@@ -48,8 +48,9 @@ with grains that touch only at their corners.
 **Salt repels.** A feeler reports salt that's under its middle or its tip, and never reports it if
 there's none within two squares. With salt on just one side, the speck's heading turns the other
 way by at least a sixteenth of a turn, whatever the trail, the smell and chance. With salt ahead, it
-turns aside as far. This is about steering: a bump or a meal can then face it any way. That headings
-point where they should on the screen is only tested.
+turns aside as far. No speck moves without first steering by the dish's salt. A bump or a meal can
+then face it any way. That headings point where they should on the screen, and that the mold keeps
+back from a line, is only tested.
 
 **A speck acts only on what's near it.** Given the same random numbers, it steers the same way
 whatever the salt, trail and smell are more than two squares off, and whatever trail and smell lie

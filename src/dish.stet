@@ -214,6 +214,15 @@ pub fn Dish.step(edit self) {
   // A flake is only eaten by a speck that's on it, and none appears by itself.
   claim is_eaten_by(@specks, old @oats, @oats)
 
+  // A speck steers by the dish's own salt and mood, and then moves the way that it has steered.
+  claim before Speck.steer(_, mood, floor, _, _, _) {
+    mood == old @temperament and floor == old @ground
+  }
+
+  claim before Speck.advance(mover, _, _, _) {
+    any Speck.steer(steered, _, _, _, _, _) returned _ { identical(steered, mover) }
+  }
+
   @spread_smell()
   @move_specks()
   @feed_specks()

@@ -96,6 +96,22 @@ test "a flake across a crooked line adds nothing to the smell of one on this sid
   }
 }
 
+test "the squares beside a line of salt get less than half their share of specks" (seed: u32) {
+  var total = 0
+  for mood in Temperament.all {
+    var dish = Dish.new(21, 14, seed)
+    dish.temperament = mood
+    for y in 0..14 { dish.pour_salt(Spot { x: 10, y }) }
+    dish.run(40)
+    for _ in 0..20 {
+      dish.run(10)
+      total += dish.specks_where(it => it.x == 9 or it.x == 11)
+    }
+  }
+
+  expect total / (20 * Temperament.all.size) < 3 * 28 / 2
+}
+
 // Runs the dish, and looks at it every 400 steps.
 fn Dish.expect_to_stay_lively(edit self, looks: Int) {
   open = @squares().filter(square => @ground.is_open(square))
