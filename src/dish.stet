@@ -58,7 +58,7 @@ pub fn Dish.new(width: Size, height: Size, seed: Int) -> Dish {
 pub spec fn Dish.adds_nothing_to(self, before: Dish) -> Bool {
   @trail.adds_nothing_to(before.trail)
     and @smell.adds_nothing_to(before.smell)
-    and every speck in @specks { before.specks.has(speck) }
+    and every speck: Speck { @specks.count_of(speck) <= before.specks.count_of(speck) }
 }
 
 // Returns whether a square has the same salt, oats, trail, smell and specks in both.
