@@ -6,6 +6,14 @@
 - Is it washing out if one small part of the dish is solid? Here a sealed part never regrows past
   its share, but it keeps all the specks that it was closed on.
 - Is a settled network lively? Here it is, so long as specks keep traveling along it.
+- Is it shrinking to a dot if the mold huddles on a heap of oats? Here half of the specks can sit on
+  a heap of six flakes by six, for the two minutes or so that it lasts.
+- Should a cut route find a gap of one square? Here the salt on both sides repels it, so it seldom
+  does. It usually takes a gap of two.
+- What should salt on the rim do when the window grows? Here it all runs on, so that no line opens,
+  and even a lone grain in the bottom right corner becomes a block that fills the new corner.
+- Must keys answer at once over a slow connection? Here they wait behind the picture, which takes
+  about 700 KB a second at 80 by 24 in true color. Drawing fewer frames would make it jerky.
 
 ## Rules that must always hold
 1. Nothing crosses an unbroken line of salt, even a diagonal one: no speck, no trail and no smell.
@@ -17,7 +25,7 @@
 
 ## Other rules that a user would notice
 - Salt kills the specks and the flake under it. A flake can't be dropped on salt, so only a wipe
-  opens a line. The mold readily takes a gap two squares wide, and seldom a gap of one.
+  opens a line.
 - A wipe clears three squares by three of everything, specks included, and ends a line being drawn.
 - Lost specks grow back by splitting from living ones, until there are three for each open square.
   A speck splits only where the squares within six steps of it have fewer than that, so new mold
@@ -30,5 +38,5 @@
 - Starting over keeps the mood, and a paused garden stays paused. Each start is different.
 - In a larger window the dish grows to the right and down, and salt that touched the old rim runs
   on to the new one. A smaller window shows the part around the cursor, until the next start fits it.
-- Any key closes the help, and also does its usual job.
+- Any key closes the help, and also does its usual job, so the help can't scroll in a small window.
 - It exits with 0 after `q`, 130 after Ctrl-C, and 1 if there's no terminal.

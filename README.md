@@ -55,15 +55,16 @@ back from a line, is only tested.
 **A speck acts only on what's near it.** Given the same random numbers, it steers the same way
 whatever the salt, trail and smell are more than two squares off, and whatever trail and smell lie
 across a line. Its move depends only on the squares and cells next to it. With no salt about, it
-chooses the strongest lure that its feelers report. Two things are still shared by the whole dish:
-the random numbers, and the count that says when specks may split.
+chooses the strongest lure that its feelers report. The random numbers are shared by the whole
+dish, and whether a speck may split also depends on how many its pen and the dish have.
 
 **The dish changes only by time or touch.** A tick is two steps of the dish and nothing else, and
 changes nothing while it's paused. An action other than starting over changes only the squares that
 it's aimed at. Resizing changes no square that was already there. The cursor stays in the dish.
 
 The proofs stop at the function that takes a key, and at the garden's own methods. They don't cover
-how the terminal's events reach those, or what's drawn.
+how the terminal's events reach those, or what's drawn. That specks move at all, and that each key
+does its job, is only tested.
 
 ## What's only tested
 The tests of routes and liveliness use fixed seeds and run for up to 100 seconds of the dish's time.
