@@ -1,27 +1,24 @@
 # Notes
 
 ## Open questions about the spec
-- What makes a line of salt unbroken? Here its grains may touch at a side or only at a corner, and
-  the rim of the dish can close it off.
-- Is it washing out if one small part of the dish is solid? Here a sealed part never regrows past
-  its share, but it keeps all the specks that it was closed on.
-- Is a settled network lively? Here it is, so long as specks keep traveling along it.
-- Is it shrinking to a dot if the mold huddles on a heap of oats? Here half of the specks can sit on
-  a heap of six flakes by six, for the two minutes or so that it lasts.
-- Should a cut route find a gap of one square? Here the salt on both sides repels it, so it seldom
-  does. It usually takes a gap of two.
 - What should salt on the rim do when the window grows? Here it all runs on, so that no line opens,
   and even a lone grain in the bottom right corner becomes a block that fills the new corner.
-- Must keys answer at once over a slow connection? Here they wait behind the picture, which takes
-  about 700 KB a second at 80 by 24 in true color. Drawing fewer frames would make it jerky.
 
 ## Rules that must always hold
 1. Nothing crosses an unbroken line of salt, even a diagonal one: no speck, no trail and no smell.
+   Grains that touch only at a corner make an unbroken line, and the rim can close one.
 2. Salt always repels. However tempting the trail, a speck turns away from salt that it feels.
 3. A speck acts only on what's near it, so when I move the food, the routes move too.
 4. Busy routes between flakes thicken and idle ones fade, and a route that I cut finds a way around.
+   It needn't find a gap of one square, so don't weaken the salt for that.
 5. Left alone, the dish stays lively. It never washes out to solid color or shrinks to a dot.
+   - A settled network is lively, so long as specks keep traveling along it.
+   - Mold may huddle on a heap of oats while the heap lasts.
+   - A part that I seal may keep all the specks that it was closed on, even if it looks solid.
+     Specks don't die of crowding.
 6. A key answers at once, even while paused, and a paused dish changes only where I touch it.
+   That's on a terminal that keeps up with the picture. A slow connection is a limit, which
+   README.md must give.
 
 ## Other rules that a user would notice
 - Salt kills the specks and the flake under it. A flake can't be dropped on salt, so only a wipe

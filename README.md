@@ -21,8 +21,11 @@ and the veins link them. Pour salt `::` across a vein and the mold feels for a w
 | `?` | Show the keys |
 | `q` | Quit |
 
+If you draw a maze, leave its gaps at least four squares wide. The salt on both sides of a gap
+repels the mold, so it can be slow to find one of two or three, and seldom finds a gap of one.
+
 It looks best in true color, and also works with 256 colors, 16 or none. The whole dish keeps
-moving, so over a slow connection a smaller window answers faster.
+moving, so over a slow connection keys wait behind the picture, and a smaller window answers faster.
 
 ## How the veins form
 Nothing plans a route. A speck has three short feelers, which sense trail, salt and the smell of
@@ -69,7 +72,8 @@ does its job, is only tested.
 ## What's only tested
 The tests of routes and liveliness use fixed seeds and run for up to 100 seconds of the dish's time.
 - In every mood, on several seeds and shapes of dish: veins link flakes, follow food that's moved,
-  thin out where they're idle, find a way around a cut and wind through the maze.
+  thin out where they're idle, find a way around a cut or through a gap of four squares, and wind
+  through the maze.
 - Left alone, the dish doesn't wash out, shrink to a dot or freeze. That's tried from every layout
   in every mood, and with a line, loose grains and a cup of salt.
 - Specks grow back only where there's room, so a wipe or a larger window doesn't fill up a pen, a

@@ -330,6 +330,23 @@ test "in every mood, an artery finds a way around a diagonal cut" {
   expect dish.is_linked(after, start, end)
 }
 
+test "in every mood, an artery that's walled off finds a gap of four squares" {
+  set_time_limit(120s)
+  var dish = shaped_for(each(Temperament.all), 90)
+  (start, end) = (dish.from_middle(-9, 0), dish.from_middle(9, 0))
+  for flake in [start, end] { dish.drop_oat(flake) }
+  dish.run(400)
+
+  for across in -13..=13 {
+    square = dish.from_middle(0, across)
+    if dish.ground.has(square) and across is not 3..=6 { dish.pour_salt(square) }
+  }
+
+  dish.run(1200)
+  after = dish.traffic(400)
+  expect dish.is_linked(after, start, end)
+}
+
 test "in every mood, the artery follows the food, and its old route fades" {
   set_time_limit(120s)
   var dish = shaped_for(each(Temperament.all), 70)
