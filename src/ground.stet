@@ -33,6 +33,7 @@ pub fn Ground.grown(self, width: Size, height: Size) -> Ground {
   }
 
   claim result.keeps_lines_of(self)
+  claim result.adds_only_thin_lines_to(self)
   claim result.width() == max(width, @width()) and result.height() == max(height, @height())
 
   salt = grid.made_by(max(width, @width()), max(height, @height()), square => {
@@ -40,6 +41,19 @@ pub fn Ground.grown(self, width: Size, height: Size) -> Ground {
   })
 
   Ground { salt }
+}
+
+// Returns whether all salt beyond the rim of `before` is in lines that go straight out from salt on
+// that rim, down or to the right, with none beside them.
+pub spec fn Ground.adds_only_thin_lines_to(self, before: Ground) -> Bool {
+  every square: Spot {
+    if @is_salted(square) and not before.has(square) {
+      (left, right) = (@is_salted(square.moved(-1, 0)), @is_salted(square.moved(1, 0)))
+      (above, below) = (@is_salted(square.moved(0, -1)), @is_salted(square.moved(0, 1)))
+      (square.x < before.width() and above and not left and not right)
+        or (square.y < before.height() and left and not above and not below)
+    }
+  }
 }
 
 // A pen is everything on one side of an unbroken line: a set of open squares with salt or the rim
