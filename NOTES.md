@@ -1,8 +1,7 @@
 # Notes
 
 ## Open questions about the spec
-- What should salt on the rim do when the window grows? Here it all runs on, so that no line opens,
-  and even a lone grain in the bottom right corner becomes a block that fills the new corner.
+None.
 
 ## Rules that must always hold
 1. Nothing crosses an unbroken line of salt, even a diagonal one: no speck, no trail and no smell.
@@ -19,6 +18,8 @@
 6. A key answers at once, even while paused, and a paused dish changes only where I touch it.
    That's on a terminal that keeps up with the picture. A slow connection is a limit, which
    README.md must give.
+7. Parts of the dish that salt keeps apart stay apart, however the window is resized.
+8. A larger window adds no salt, except one thin line from the end of each wall.
 
 ## Other rules that a user would notice
 - Salt kills the specks and the flake under it. A flake can't be dropped on salt, so only a wipe
@@ -33,7 +34,15 @@
   Dropping one on another makes it whole again. No new flakes appear by themselves.
 - The rim is a wall, so nothing wraps around.
 - Starting over keeps the mood, and a paused garden stays paused. Each start is different.
-- In a larger window the dish grows to the right and down, and salt that touched the old rim runs
-  on to the new one. A smaller window shows the part around the cursor, until the next start fits it.
+- In a larger window the dish grows to the right and down. The rim that moves is the right, the
+  bottom, or both as one rim that turns the corner. A *run* is a whole stretch of salt along it.
+  - A run is the *end of a wall* if the next square along that rim is open at both of its ends, and
+    it touches other salt, at a side or a corner. In a dish that's one square high or wide, it
+    needn't touch other salt.
+  - The end of a wall goes straight out to the new rim as one line, one square thick. The line
+    starts from the run's first square, going right along the bottom and then up. From the corner
+    it goes down.
+  - All other new ground is open, even where that leaves it sealed off from the mold.
+- A smaller window shows the part around the cursor, until the next start fits it.
 - Any key closes the help, and also does its usual job, so the help can't scroll in a small window.
 - It exits with 0 after `q`, 130 after Ctrl-C, and 1 if there's no terminal.

@@ -46,6 +46,8 @@ with grains that touch only at their corners.
 - Only a wipe or a new start removes salt, and only `w` and `r` ask for those. When the dish grows,
   a pen that the rim closed is still sealed. Neither growth nor any key but `r` adds or moves a
   speck, trail or smell.
+- Any salt that a larger window adds is in straight lines, one square thick, that go out from salt on
+  the old rim. That only the ends of walls get a line, and just one each, is only tested.
 - A line that's drawn has salt on every square that the cursor went over.
 
 **Salt repels.** A feeler reports salt that's under its middle or its tip, and never reports it if
@@ -79,6 +81,8 @@ The tests of routes and liveliness use fixed seeds and run for up to 100 seconds
 - Specks grow back only where there's room, so a wipe or a larger window doesn't fill up a pen, a
   box with a gap or the old part of the dish. Finding the pens is checked for every pattern of salt
   on four squares by three.
+- A larger window carries on the end of each wall and no other salt. That's checked for every
+  pattern of salt on up to 12 squares, six at most to a side, and for random ones on larger dishes.
 - A speck's heading follows trail and smell. It turns from a grain on either side, for every heading
   and mood.
 - The keys, the picture and resizing, and that the built program answers keys promptly.

@@ -67,6 +67,7 @@ fn new_dish(room: Room, arrangement: Arrangement, edit seeds: Rng) -> Dish {
 // The dish grows to fill a larger window. It keeps its size in a smaller one, so that nothing is
 // lost, until the next start.
 pub fn App.fit(edit self, room: Room) {
+  claim @dish.ground.adds_only_thin_lines_to(old @dish.ground)
   claim every square: Spot {
     if (old @dish).ground.has(square) { @dish.matches_at(old @dish, square) }
   }

@@ -78,7 +78,7 @@ pub spec fn Dish.matches_at(self, other: Dish, square: Spot) -> Bool {
 
 // Makes the dish at least this large. The new ground is empty until the mold spreads there.
 pub fn Dish.grow_to(edit self, width: Size, height: Size) {
-  claim @ground.keeps_lines_of(old @ground)
+  claim @ground.keeps_lines_of(old @ground) and @ground.adds_only_thin_lines_to(old @ground)
   claim @adds_nothing_to(old self)
   claim every square: Spot {
     if (old @ground).has(square) { @matches_at(old self, square) }

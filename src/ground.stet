@@ -1,6 +1,9 @@
 // The floor of the dish: a grid of squares, each of which is open or covered in salt. This module
 // decides what can pass from one square to another.
+part proofs/ground
+
 import ./grid { Grid, Spot }
+import ./rim { Rim }
 
 pub type Ground { pub readonly salt: Grid<Bool> }
 
@@ -25,8 +28,13 @@ pub fn Ground.open_count(self) -> Int {
 
 pub fn Ground.set_salt(edit self, square: Spot, is_salted: Bool) { @salt.set(square, is_salted) }
 
-// Returns the ground with its right and bottom rim moved out to at least this size. Salt that
-// touched the old rim runs on to the new one, so that a line which the rim closed stays unbroken.
+// Returns the part of the rim that has to move to reach this size.
+fn Ground.rim_for(self, width: Size, height: Size) -> Rim {
+  Rim { salt: @salt, moves_right: width > @width(), moves_down: height > @height() }
+}
+
+// Returns the ground with its right and bottom rim moved out to at least this size. The end of each
+// wall runs on to the new rim, so that a line which the old one closed stays unbroken.
 pub fn Ground.grown(self, width: Size, height: Size) -> Ground {
   claim every square: Spot {
     if @is_open(square) { result.is_open(square) }
@@ -36,10 +44,13 @@ pub fn Ground.grown(self, width: Size, height: Size) -> Ground {
   claim result.adds_only_thin_lines_to(self)
   claim result.width() == max(width, @width()) and result.height() == max(height, @height())
 
+  edge = @rim_for(width, height)
   salt = grid.made_by(max(width, @width()), max(height, @height()), square => {
-    @salt.at(Spot { x: min(square.x, @width() - 1), y: min(square.y, @height() - 1) })
+    if @has(square) { return @salt.at(square) }
+    edge.is_straight_out(square) and edge.starts_line(edge.place_of(square))
   })
 
+  proof lines_divide_the_pens(self, Ground { salt })
   Ground { salt }
 }
 
@@ -82,28 +93,66 @@ pub proof fn a_diagonal_line_makes_a_pen(ground: Ground, above: Set<Spot>) {
   claim ground.is_pen(above)
 }
 
-// Returns the square itself if it's inside the right and bottom rim, and otherwise the nearest.
-spec fn Ground.nearest(self, square: Spot) -> Spot {
-  Spot { x: min(square.x, @width() - 1), y: min(square.y, @height() - 1) }
+// Returns whether salt runs all of the way out from a place on an older rim.
+spec fn Ground.has_line_from(self, edge: Rim, place: Int) -> Bool {
+  every square: Spot {
+    if @is_open(square) and not edge.salt.has(square) and edge.is_straight_out(square) {
+      edge.place_of(square) != place
+    }
+  }
 }
 
-// Returns whether all the salt of `before` is still there, and runs on to the rim if that has
-// moved.
+// Returns whether all the salt of `before` is still there, and wherever a rim that has moved went
+// into a pen or out of one, a line runs on to the new rim.
 pub spec fn Ground.keeps_lines_of(self, before: Ground) -> Bool {
-  @width() >= before.width() and @height() >= before.height() and every square: Spot {
-    if @is_open(square) { before.is_open(before.nearest(square)) }
+  edge = before.rim_for(@width(), @height())
+  @width() >= before.width()
+    and @height() >= before.height()
+    and (every square: Spot {
+      if before.is_salted(square) { @is_salted(square) }
+    })
+    and every pen: Set<Spot>, a: Int, b: Int {
+      if a < b and edge.is_open(a) and edge.is_open(b) and before.is_pen(pen) {
+        pen.has(edge.square_at(a)) == pen.has(edge.square_at(b))
+          or any place in a + 1..b { @has_line_from(edge, place) }
+      }
+    }
+}
+
+// New ground that's level with a line, but not on it, is right of the corner. So it comes after.
+spec fn Ground.has_no_line_between(self, edge: Rim, a: Int, b: Int) -> Bool {
+  every place: Int {
+    if @has_line_from(edge, place) { (place <= a) == (place <= b) }
+  }
+}
+
+// Returns whether a square of new ground is between the same two lines as some of the pen's rim.
+spec fn Ground.is_beyond(self, edge: Rim, pen: Set<Spot>, square: Spot) -> Bool {
+  any entrance: Int {
+    edge.is_open(entrance)
+      and pen.has(edge.square_at(entrance))
+      and @has_no_line_between(edge, entrance, edge.place_of(square))
   }
 }
 
 // This shows that `keeps_lines_of` is enough. A pen is still sealed, with less room in it where
-// salt was poured, and more where the rim has moved out.
+// salt was poured, and more where the rim has moved out. It gains none of the old ground.
 pub proof fn a_pen_stays_sealed(before: Ground, after: Ground, pen: Set<Spot>, now: Set<Spot>) {
   require before.is_pen(pen) and after.keeps_lines_of(before)
   require every square: Spot {
-    now.has(square) == (after.is_open(square) and pen.has(before.nearest(square)))
+    edge = before.rim_for(after.width(), after.height())
+    now.has(square)
+      == (after.is_open(square)
+        and if before.has(square) { pen.has(square) } else { after.is_beyond(edge, pen, square) })
   }
 
   claim after.is_pen(now)
+
+  prove every inside: Spot, next: Spot {
+    if now.has(inside) and is_beside(inside, next) and after.is_open(next) { now.has(next) }
+  } by {
+    a_step_stays_inside(before, after, pen, inside, next)
+  }
 }
 
 // Returns whether something on the square `from` can go straight to `to`, in one short move.
