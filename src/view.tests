@@ -101,6 +101,26 @@ test "? shows the help, and any key closes it" {
   expect not player.look().text().contains("move diagonally")
 }
 
+const down_arrow = "\x1b[B"
+
+test "in a short window the help scrolls to its last line and back, and nothing else happens" {
+  var player = Player.paused((80, 12))
+  start = player.app.cursor
+  player.press("d?" + down_arrow.repeat(20))
+  expect player.line(10).contains("q                 quit")
+  player.press("k".repeat(20))
+  expect player.line(1).contains("Specks follow")
+  player.press("?")
+  expect not player.look().text().contains("Specks follow")
+  expect player.app.cursor == start and player.app.is_drawing_line and player.salt_count() == 1
+}
+
+test "where the help fits, the down arrow closes it and moves the cursor" {
+  var player = Player.new()
+  player.press("?" + down_arrow)
+  expect not player.look().text().contains("Specks follow") and player.line(12).trim() == "[]"
+}
+
 test "if all of the mold is wiped out, the screen says how to start over" {
   var player = Player.new((80, 3))
   player.press("HHHHd" + "L".repeat(8) + "d")
