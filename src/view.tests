@@ -101,6 +101,7 @@ test "? shows the help, and any key closes it" {
   expect not player.look().text().contains("move diagonally")
 }
 
+const up_arrow = "\x1b[A"
 const down_arrow = "\x1b[B"
 
 test "in a short window the help scrolls to its last line and back, and nothing else happens" {
@@ -119,6 +120,73 @@ test "where the help fits, the down arrow closes it and moves the cursor" {
   var player = Player.new()
   player.press("?" + down_arrow)
   expect not player.look().text().contains("Specks follow") and player.line(12).trim() == "[]"
+}
+
+// Returns the rows that are inside the help's border, without their spaces.
+fn Player.help_rows(edit self) -> List<Text> {
+  var rows = List<Text>()
+  for line in @look().text().replace("┃", "│").lines() {
+    if line.split_text("│").get(1) is some(inside) { rows.push(inside.replace(" ", "")) }
+  }
+
+  rows
+}
+
+const whole_help: Text = help.replace(" ", "").replace("\n", "")
+
+// Presses a key until the help stops moving, and returns each view of it on the way. The key has to
+// leave the garden alone.
+fn Player.scroll_help(edit self, key: Str) -> List<List<Text>> {
+  before = @app
+  var views: List<List<Text>> = [@help_rows()]
+  loop {
+    @press(key)
+    expect @app.cursor == before.cursor and @app.is_drawing_line == before.is_drawing_line
+    expect @app.dish.ground == before.dish.ground and @app.dish.specks == before.dish.specks
+    expect @app.dish.oats == before.dish.oats and @app.is_showing_help
+    if @help_rows() == views[views.size - 1] { return views }
+    views.push(@help_rows())
+  }
+}
+
+// Checks the open help against what the screen shows, and not against how it's laid out.
+fn Player.expect_help_to_be_readable(edit self, up: Str, down: Str) {
+  top = @help_rows()
+  if top.join("") == whole_help {
+    start = @app.cursor
+    @press(down)
+    expect @help_rows() == [] and @app.cursor == start.moved(0, 1)
+    return
+  }
+
+  views = @scroll_help(down)
+  expect (top + views[1..].map(rows => rows[rows.size - 1])).join("") == whole_help
+  expect @scroll_help(up) == views.reversed()
+}
+
+type Columns = Int where 14 <= it <= 60
+type Rows = Int where 5 <= it <= 30
+
+test "all of the help can be read in any window, and scrolling it never touches the garden" (
+  screen: (Columns, Rows),
+  is_drawing: Bool,
+  uses_arrows: Bool,
+) {
+  set_time_limit(120s)
+  var player = Player.paused(screen)
+  player.press(if is_drawing { "d?" } else { "?" })
+  (up, down) = if uses_arrows { (up_arrow, down_arrow) } else { ("k", "j") }
+  player.expect_help_to_be_readable(up, down)
+}
+
+test "at every width, the help scrolls in just the windows that are too short for it" {
+  set_time_limit(120s)
+  columns = each(14..=60)
+  var player = Player.paused((columns, 80))
+  player.press("?")
+  needed = player.help_rows().size + 2
+  player.resize((columns, needed - each(0, 1)))
+  player.expect_help_to_be_readable("k", "j")
 }
 
 test "if all of the mold is wiped out, the screen says how to start over" {
