@@ -20,6 +20,7 @@ None.
    README.md must give.
 7. Parts of the dish that salt keeps apart stay apart, however the window is resized.
 8. A larger window adds no salt, except one thin line from the end of each wall.
+9. Scrolling the help never moves the cursor or changes the dish.
 
 ## Other rules that a user would notice
 - Salt kills the specks and the flake under it. A flake can't be dropped on salt, so only a wipe
@@ -44,5 +45,7 @@ None.
     it goes down.
   - All other new ground is open, even where that leaves it sealed off from the mold.
 - A smaller window shows the part around the cursor, until the next start fits it.
-- Any key closes the help, and also does its usual job, so the help can't scroll in a small window.
+- While the help is open and doesn't all fit, the up and down arrows, `k` and `j` scroll it and do
+  nothing else. It opens at its top each time. Every other key closes it and does its usual job, as
+  all keys do when it fits. `J`, `K`, `2`, `8` and an arrow with Shift count as other keys.
 - It exits with 0 after `q`, 130 after Ctrl-C, and 1 if there's no terminal.

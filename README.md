@@ -18,7 +18,7 @@ and the veins link them. Pour salt `::` across a vein and the mold feels for a w
 | `m` | Change the mold's mood: curious, restless or calm |
 | space or `p` | Pause or resume |
 | `r` | Start over with the next layout: scattered oats, a ring, a salt maze or a bare dish |
-| `?` | Show the keys |
+| `?` | Show the keys. If they don't all fit, scroll with the up and down arrows, or `k` and `j` |
 | `q` | Quit |
 
 If you draw a maze, leave its gaps at least four squares wide. The salt on both sides of a gap
@@ -66,6 +66,7 @@ dish, and whether a speck may split also depends on how many its pen and the dis
 **The dish changes only by time or touch.** A tick is two steps of the dish and nothing else, and
 changes nothing while it's paused. An action other than starting over changes only the squares that
 it's aimed at. Resizing changes no square that was already there. The cursor stays in the dish.
+A key that scrolls the help changes nothing else. Which keys do that, and when, is only tested.
 
 The proofs stop at the function that takes a key, and at the garden's own methods. They don't cover
 how the terminal's events reach those, or what's drawn. That specks move at all, and that each key
@@ -85,6 +86,7 @@ The tests of routes and liveliness use fixed seeds and run for up to 100 seconds
   pattern of salt on up to 12 squares, six at most to a side, and for random ones on larger dishes.
 - A speck's heading follows trail and smell. It turns from a grain on either side, for every heading
   and mood.
+- All of the help can be read in a window of at least 14 columns and 5 rows, however it wraps.
 - The keys, the picture and resizing, and that the built program answers keys promptly.
 
 Indexes and arithmetic that the compiler doesn't prove safe are checked as the program runs.

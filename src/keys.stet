@@ -1,4 +1,4 @@
-// What each key does to the garden.
+// What each key does to the garden, or to the help.
 import extra/tui { Key, Mods }
 import ./app { Action, Nudge }
 
@@ -34,6 +34,13 @@ pub fn action_for(key: Key, mods: Mods) -> Action? {
   plain_key: Key = if key is :char(letter) { :char(letter.lower_ascii()) } else { key }
   (right, down) = direction_of(plain_key) else return command_of(plain_key)
   if mods is :shift or plain_key != key { :move_far(right, down) } else { :move(right, down) }
+}
+
+// How many rows down a key scrolls the help, if that doesn't fit.
+pub table scroll_for(key: Key, mods: Mods) -> Nudge? {
+  :up or :char('k')   | :plain => -1
+  :down or :char('j') | :plain => 1
+  _                   | _      => none
 }
 
 expect action_for(:left, :plain) == :move(-1, 0) and action_for(:up, :shift) == :move_far(0, -1)

@@ -48,12 +48,23 @@ const help = """
   q                 quit
   """
 
+const help_width = 56
+
+// The columns and rows that a dialog's border and padding take.
+const dialog_frame = (4, 2)
+
+// Returns whether all of the help shows at once. A narrow screen wraps it onto more rows.
+fn help_fits(screen: (Int, Int)) -> Bool {
+  columns = min(screen.0, help_width) - dialog_frame.0
+  columns > 0 and tui.wrap([Run { text: help }], columns).size + dialog_frame.1 <= screen.1
+}
+
 // This runs again after every key, timer or resize. Fitting the dish again does no harm, and all
 // other changes are made inside a handler.
 pub fn show(edit app: App, screen: (Int, Int), palette: Palette) {
   app.fit(room_on(screen))
   if not app.is_paused and ui.every("tick", tick) { app.tick() }
-  ui.intercept_keys(event => event is :key(key, mods) and press(edit app, key, mods))
+  ui.intercept_keys(event => event is :key(key, mods) and press(edit app, key, mods, screen))
 
   ui.canvas((edit frame) => picture.draw(edit frame, app.dish, app.cursor, palette))
   ui.row(gap: 2, () => {
@@ -63,20 +74,35 @@ pub fn show(edit app: App, screen: (Int, Int), palette: Palette) {
 
   ui.styled_text(guide_runs(key_guide), wraps: false)
   if app.is_showing_help {
-    ui.dialog("help", "Slime Mold Garden", width: :fixed(56), () => ui.text(help))
+    ui.dialog("help", "Slime Mold Garden", width: :fixed(help_width), () => {
+      if help_fits(screen) {
+        ui.text(help)
+      } else {
+        // A dialog's own scrolling can't be given other keys.
+        ui.scroll("help text", takes_focus: false, () => ui.text(help))
+      }
+    })
   }
 }
 
 // Returns whether the key was taken, which Ctrl-C and its like aren't. Any other key closes the
-// help, and then does its usual job.
-fn press(edit app: App, key: Key, mods: Mods) -> Bool {
+// help and then does its usual job, unless it scrolls a help that doesn't fit.
+fn press(edit app: App, key: Key, mods: Mods, screen: (Int, Int)) -> Bool {
   claim if key is not :char('w' | 'W' | 'r' | 'R') {
     app.dish.ground.keeps_lines_of(old app.dish.ground)
   }
 
   claim if key is not :char('r' | 'R') { app.dish.adds_nothing_to(old app.dish) }
 
+  // Scrolling the help never moves the cursor or changes the dish.
+  claim if ui.scroll_by called { identical(app, old app) }
+
   if mods.has_ctrl { return false }
+  if app.is_showing_help and keys.scroll_for(key, mods) is some(rows) and not help_fits(screen) {
+    ui.scroll_by("help text", rows)
+    return true
+  }
+
   app.is_showing_help = key == :char('?') and not app.is_showing_help
   if key is :char('q' | 'Q') { ui.quit() }
   if keys.action_for(key, mods) is some(action) { app.apply(action) }

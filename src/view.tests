@@ -93,7 +93,7 @@ test "a paused screen stands still, and keys still work" {
   expect player.line(5) != resumed and not player.line(22).contains("PAUSED")
 }
 
-test "? shows the help, and any key closes it" {
+test "? shows the help, and any key closes it if it fits" {
   var player = Player.new()
   player.press("?")
   expect player.look().text().contains("y u b n           move diagonally")
@@ -114,6 +114,45 @@ test "in a short window the help scrolls to its last line and back, and nothing 
   player.press("?")
   expect not player.look().text().contains("Specks follow")
   expect player.app.cursor == start and player.app.is_drawing_line and player.salt_count() == 1
+}
+
+test "the help opens at its top each time, however quickly the keys come" {
+  var player = Player.paused((80, 12))
+  for keys in each(["?jjj", "?", "?"], ["?jjj", "??"], ["?jjj", "x?"], ["?jjj??"]) {
+    player.press(keys)
+  }
+
+  expect player.line(1).contains("Specks follow")
+  player.press("??j")
+  expect player.line(1).contains("into veins")
+}
+
+test "every other key closes a help that doesn't fit, and does its usual job" {
+  (key, right, down) = each(
+    ("l", 1, 0),
+    ("2", 0, 1),
+    ("8", 0, -1),
+    ("J", 0, 4),
+    ("K", 0, -5),
+    ("\x1b[1;2B", 0, 4),  // Shift and the down arrow
+    ("\x1b[6~", 1, 1),    // Page Down
+  )
+
+  var player = Player.paused((80, 12))
+  start = player.app.cursor
+  player.press("?j" + key)
+  expect player.help_rows() == [] and player.app.cursor == start.moved(right, down)
+}
+
+test "the help starts and stops scrolling as the window is resized" {
+  var player = Player.paused()
+  player.press("?")
+  player.resize((80, 12))
+  player.expect_help_to_be_readable("k", "j")
+  player.press("jj")
+  player.resize((80, 24))
+  expect player.help_rows().join("") == whole_help
+  player.expect_help_to_be_readable("k", "j")
 }
 
 test "where the help fits, the down arrow closes it and moves the cursor" {
