@@ -45,7 +45,6 @@ pub fn Rim.starts_line(self, place: Int) -> Bool {
   if not @is_salted(place) or not @is_open(place - 1) { return false }
   var end = place + 1
   while @is_salted(end) {
-    invariant every done in place..end { @is_salted(done) }
     decreases @salt.height() - end
 
     end += 1

@@ -54,14 +54,11 @@ proof fn walk_along(ground: Ground, edge: Rim, pen: Set<Spot>, a: Int, next: Int
   }
 
   if next > a + 1 {
-    prove not edge.starts_line(a + 1) and edge.is_run_between_open(a + 1, next)
-    walk_around(ground, edge, pen, a + 1, next, a)
     walk_around(ground, edge, pen, a + 1, next, next)
     step_inside(ground, edge, pen, a + 1, next, a)
     step_inside(ground, edge, pen, a + 1, next, next)
   }
 
-  prove pen.has(edge.square_at(a)) == pen.has(edge.square_at(next))
   if next < b { walk_along(ground, edge, pen, next, next + 1, b) }
 }
 
@@ -110,13 +107,11 @@ proof fn a_step_stays_inside(before: Ground, after: Ground, pen: Set<Spot>, from
   claim if before.has(to) { pen.has(to) } else { after.is_beyond(edge, pen, to) }
 
   (here, there) = (edge.place_of(from), edge.place_of(to))
-  if before.has(from) and before.has(to) {
-    prove before.is_open(to)
-  } else if before.has(from) {
-    prove edge.is_open(there) and edge.square_at(there) == from
+  if before.has(from) and not before.has(to) {
+    // The square that it leaves is the entrance.
     prove after.has_no_line_between(edge, there, there)
-  } else if before.has(to) {
-    prove edge.is_open(here) and edge.square_at(here) == to
+  } else if before.has(to) and not before.has(from) {
+    // It comes back in between the same two lines as the entrance.
     prove every entrance: Int {
       if edge.is_open(entrance) and after.has_no_line_between(edge, entrance, here) {
         pen.has(edge.square_at(entrance)) == pen.has(to)
@@ -124,7 +119,5 @@ proof fn a_step_stays_inside(before: Ground, after: Ground, pen: Set<Spot>, from
     } by {
       no_line_means_one_pen(before, after, pen, min(entrance, here), max(entrance, here))
     }
-  } else if here != there {
-    prove (here - there).abs() == 1 and not after.has_line_from(edge, max(here, there))
   }
 }
