@@ -46,8 +46,8 @@ with grains that touch only at their corners.
 - Only a wipe or a new start removes salt, and only `w` and `r` ask for those. When the dish grows,
   a pen that the rim closed is still sealed. Neither growth nor any key but `r` adds or moves a
   speck, trail or smell.
-- Any salt that a larger window adds is in straight lines, one square thick, that go out from salt on
-  the old rim. That only the ends of walls get a line, and just one each, is only tested.
+- Any salt that a larger window adds is in straight lines, one square thick, that go out from salt
+  on the old rim. That only the ends of walls get a line, and just one each, is only tested.
 - A line that's drawn has salt on every square that the cursor went over.
 
 **Salt repels.** A feeler reports salt that's under its middle or its tip, and never reports it if
