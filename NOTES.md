@@ -21,20 +21,34 @@ None.
 7. Parts of the dish that salt keeps apart stay apart, however the window is resized.
 8. A larger window adds no salt, except one thin line from the end of each wall.
 9. Scrolling the help never moves the cursor or changes the dish.
+10. Neither time nor `g` ever changes the layout, and a saved layout opens exactly as it was, given
+    a window no larger than its dish.
+11. Once mold is put down on a layout with starts, a sealed part without one has no mold until I
+    open it.
+12. Saving never harms any other file, and never leaves half of a layout.
 
 ## Other rules that a user would notice
-- Salt kills the specks and the flake under it. A flake can't be dropped on salt, so only a wipe
-  opens a line.
+- Salt kills the specks under it, and removes a flake or a start from the layout, as a wipe does.
+  Neither can be put on salt, so only a wipe opens a line. A start and a flake replace each other.
+- The mold can't sense a start or an eaten flake, and an eaten flake isn't counted.
 - A wipe clears three squares by three of everything, specks included, and ends a line being drawn.
 - Lost specks grow back by splitting from living ones, until there are three for each open square.
   A speck splits only where the squares within six steps of it have fewer than that, so new mold
   grows at the thin edges. A part that salt seals off never regrows past three for each of its own
-  squares, and one with no specks stays empty. If none are left at all, the screen says how to
-  start over.
+  squares, and one with no specks stays empty. If none are left at all, the screen offers `g`
+  and `r`.
 - A flake lasts a few minutes, and less the busier it is. It shows as `()`, `oo` and then `°°`.
   Dropping one on another makes it whole again. No new flakes appear by themselves.
 - The rim is a wall, so nothing wraps around.
-- Starting over keeps the mood, and a paused garden stays paused. Each start is different.
+- Starting over keeps the mood, and a paused garden stays paused. Each new dish is different.
+- `g` keeps the cursor, the mood, the pause and the dish's size, and ends a line being drawn. The
+  mold spreads differently each time.
+- Until the next key, the screen says where `v` saved, or why it couldn't, in place of the row of
+  keys. A save that fails doesn't change which file the next one replaces.
+- An opened layout grows to fill the window before the mold is put down. The cursor begins in the
+  middle of that dish, and `r` goes on to the scattered oats.
+- In a file, empty lines at the end are rows too. A space, a byte-order mark and a CR with no LF
+  after it are "other characters". A file that has one is refused for that, however large it is.
 - In a larger window the dish grows to the right and down. The rim that moves is the right, the
   bottom, or both as one rim that turns the corner. A *run* is a whole stretch of salt along it.
   - A run is the *end of a wall* if the next square along that rim is open at both of its ends, and
@@ -44,8 +58,8 @@ None.
     starts from the run's first square, going right along the bottom and then up. From the corner
     it goes down.
   - All other new ground is open, even where that leaves it sealed off from the mold.
-- A smaller window shows the part around the cursor, until the next start fits it.
+- A smaller window shows the part around the cursor, until `r` fits a new dish to it.
 - While the help is open and doesn't all fit, the up and down arrows, `k` and `j` scroll it and do
   nothing else. It opens at its top each time. Every other key closes it and does its usual job, as
   all keys do when it fits. `J`, `K`, `2`, `8` and an arrow with Shift count as other keys.
-- It exits with 0 after `q`, 130 after Ctrl-C, and 1 if there's no terminal.
+- It exits with 0 after `q`, 130 after Ctrl-C, and 1 if there's no terminal or the file is refused.
