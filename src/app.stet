@@ -20,6 +20,7 @@ pub type Action =
   | move(Nudge, Nudge)
   | move_far(Nudge, Nudge)
   | drop_oat
+  | mark_start
   | pour_salt
   | toggle_line
   | wipe
@@ -86,6 +87,7 @@ fn stepped(take dish: Dish) -> Dish {
 pub fn App.tick(edit self) {
   claim if old @is_paused { identical(self, old self) }
   claim @dish.keeps_pens_of(old @dish)
+  claim @dish.has_layout_of(old @dish)
 
   // It does nothing but step the dish twice, so all of `Dish.step`'s claims cover it.
   claim if not old @is_paused {
@@ -110,7 +112,7 @@ spec fn App.touches(self, action: Action, square: Spot) -> Bool {
     :move(right, down) => @is_drawing_line and is_on_way(square, @cursor, right, down, 1)
     :move_far(right, down) =>
       @is_drawing_line and is_on_way(square, @cursor, right, down, long_move)
-    :drop_oat | :pour_salt | :toggle_line => square == @cursor
+    :drop_oat | :mark_start | :pour_salt | :toggle_line => square == @cursor
     :wipe => square.is_within(1, @cursor)
     :change_temperament | :toggle_pause => false
     :start_over => true
@@ -141,6 +143,7 @@ pub fn App.apply(edit self, action: Action) {
     :move(right, down) => @move(right, down)
     :move_far(right, down) => @move_far(right, down)
     :drop_oat => @dish.drop_oat(@cursor)
+    :mark_start => @dish.mark_start(@cursor)
     :pour_salt => @dish.pour_salt(@cursor)
     :toggle_line => @toggle_line()
     :wipe => @wipe()

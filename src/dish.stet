@@ -6,6 +6,7 @@ import ./crowding { Crowding, specks_per_square }
 import ./field { Field, Seepage }
 import ./grid { Grid, Spot }
 import ./ground { Ground }
+import ./layout { Item, Layout }
 import ./speck { Speck, Temperament, strongest_trail }
 
 // While the dish is short of specks, each tries to split about this often. Most are in a vein, and
@@ -22,9 +23,13 @@ const flake_smell = 20_000
 pub const bites_per_flake = 120_000
 pub type Bites = Int where 0 <= it <= bites_per_flake
 
+// What was put on a square, other than salt. A flake's mark stays once it's eaten.
+type Mark = nothing | flake | start
+
 pub type Dish {
   pub readonly ground: Ground,
   pub readonly oats: Grid<Bites>,  // What's left of the flake on each square.
+  marks: Grid<Mark>,
   pub readonly trail: Field,
   smell: Field,
   pub readonly specks: List<Speck>,
@@ -35,6 +40,16 @@ pub type Dish {
   claim every speck in @specks { @ground.is_open(speck.at.square()) }
   claim @oats.width == @ground.width() and @oats.height() == @ground.height()
   claim @trail.covers(@ground) and @smell.covers(@ground)
+  claim @marks.width == @ground.width() and @marks.height() == @ground.height()
+
+  // No mark is hidden under salt, and all that the mold can eat is in the layout.
+  claim every square: Spot {
+    if @ground.is_salted(square) { @marks.at(square) is :nothing }
+  }
+
+  claim every square: Spot {
+    if @ground.has(square) and @oats.at(square) > 0 { @marks.at(square) is :flake }
+  }
 
 // Returns a dish of this many squares, with an even haze of specks.
 pub fn Dish.new(width: Size, height: Size, seed: Int) -> Dish {
@@ -51,7 +66,24 @@ pub fn Dish.new(width: Size, height: Size, seed: Int) -> Dish {
   // Specks move in this order, which shouldn't favor any direction.
   rng.shuffle(edit specks)
   oats = grid.filled(width, height, Bites(0))
-  Dish { ground: floor, oats, trail: Field.new(floor), smell: Field.new(floor), specks, rng }
+  marks = grid.filled(width, height, Mark.nothing)
+  Dish { ground: floor, oats, marks, trail: Field.new(floor), smell: Field.new(floor), specks, rng }
+}
+
+pub fn Dish.item_at(self, square: Spot) -> Item {
+  match @marks.at(square) {
+    :nothing => if @ground.is_open(square) { :nothing } else { :salt }
+    :flake => :flake
+    :start => :start
+  }
+}
+
+pub fn Dish.layout(self) -> Layout {
+  grid.made_by(@ground.width(), @ground.height(), square => @item_at(square))
+}
+
+pub spec fn Dish.has_layout_of(self, other: Dish) -> Bool {
+  @ground == other.ground and @marks == other.marks
 }
 
 // Returns whether no speck, trail or smell has been added or moved since `before`.
@@ -61,10 +93,11 @@ pub spec fn Dish.adds_nothing_to(self, before: Dish) -> Bool {
     and every speck: Speck { @specks.count_of(speck) <= before.specks.count_of(speck) }
 }
 
-// Returns whether a square has the same salt, oats, trail, smell and specks in both.
+// Returns whether a square has the same salt, oats, mark, trail, smell and specks in both.
 pub spec fn Dish.matches_at(self, other: Dish, square: Spot) -> Bool {
   @ground.is_open(square) == other.ground.is_open(square)
     and @oats.matches_at(other.oats, square)
+    and @marks.matches_at(other.marks, square)
     and (every cell: Spot {
       if field.square_of(cell) == square {
         @trail.levels.matches_at(other.trail.levels, cell)
@@ -86,13 +119,23 @@ pub fn Dish.grow_to(edit self, width: Size, height: Size) {
 
   @ground = @ground.grown(width, height)
   @oats = @oats.padded(@ground.width(), @ground.height(), 0)
+  @marks = @marks.padded(@ground.width(), @ground.height(), :nothing)
   @trail = @trail.padded(@ground)
   @smell = @smell.padded(@ground)
 }
 
 // Puts a whole flake on a square. It does nothing on salt, so that it can't break a line.
 pub fn Dish.drop_oat(edit self, square: Spot) {
-  if @ground.is_open(square) { @oats.set(square, bites_per_flake) }
+  if not @ground.is_open(square) { return }
+  @oats.set(square, bites_per_flake)
+  @marks.set(square, :flake)
+}
+
+// Marks a square as a start, in place of any flake. It does nothing on salt either.
+pub fn Dish.mark_start(edit self, square: Spot) {
+  if not @ground.is_open(square) { return }
+  @oats.set(square, 0)
+  @marks.set(square, :start)
 }
 
 pub fn Dish.flake_count(self) -> Int { @oats.rows.sum(row => row.count(bites => bites > 0)) }
@@ -107,6 +150,7 @@ pub fn Dish.wipe(edit self, square: Spot) {
 
   @specks.retain(speck => speck.at.square() != square)
   @oats.set(square, 0)
+  @marks.set(square, :nothing)
   @trail.fill(square, 0)
   @smell.fill(square, 0)
   @ground.set_salt(square, false)
@@ -199,6 +243,7 @@ pub spec fn Dish.keeps_pens_of(self, before: Dish) -> Bool {
 // Lets a moment pass.
 pub fn Dish.step(edit self) {
   claim @keeps_pens_of(old self)
+  claim @has_layout_of(old self)
 
   // Trail starts only under specks, and smell only under flakes. From there they can only seep,
   // and `field.nothing_seeps_across` shows that seeping stops at a line.

@@ -571,3 +571,13 @@ test "a line that the rim closed stays unbroken when the dish grows" {
   expect dish.specks_where(it => it.y < min(it.x + end - 5, end)) == 0
   expect dish.specks_where(it => it.y >= 6) > 0
 }
+
+test "the mold can't sense a start or an eaten flake" (seed: u32, x: Inner, y: Inner) {
+  var bare = Dish.new(10, 10, seed), marked = Dish.new(10, 10, seed)
+  marked.mark_start(Spot { x, y })
+  marked.drop_oat(Spot { x: 9 - x, y })
+  marked.oats.set(Spot { x: 9 - x, y }, 0)
+  bare.run(30)
+  marked.run(30)
+  expect marked.specks == bare.specks and marked.trail == bare.trail and marked.smell == bare.smell
+}

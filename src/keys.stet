@@ -18,6 +18,7 @@ table direction_of(key: Key) -> (Nudge, Nudge)? {
 
 table command_of(key: Key) -> Action? {
   :char('o')               => :drop_oat
+  :char('i')               => :mark_start
   :char('s')               => :pour_salt
   :char('d')               => :toggle_line
   :char('w')               => :wipe

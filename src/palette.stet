@@ -8,7 +8,14 @@ pub type Shades =
   // For a terminal with too few colors: characters, all in one style.
   | characters(List<Text>, Style)
 
-pub data Palette { mold: Shades, salt: Style, flake: Style, cursor: Style }
+pub data Palette {
+  mold: Shades,
+  salt: Style,
+  flake: Style,
+  eaten_flake: Style,
+  start: Style,
+  cursor: Style,
+}
 
 // Having few shades keeps down what's sent to the terminal.
 const true_color = Palette {
@@ -30,6 +37,8 @@ const true_color = Palette {
   ]),
   salt: Style { color: :rgb(255, 255, 255), background: :rgb(150, 180, 215), bold: true },
   flake: Style { color: :rgb(255, 236, 200), background: :rgb(190, 84, 36), bold: true },
+  eaten_flake: Style { color: :rgb(200, 150, 120), background: :rgb(10, 12, 10), dim: true },
+  start: Style { color: :rgb(220, 255, 210), background: :rgb(36, 120, 52), bold: true },
   cursor: Style { color: :rgb(0, 0, 0), background: :rgb(60, 220, 220), bold: true },
 }
 
@@ -46,6 +55,8 @@ const basic = Palette {
   mold: :characters([" ", "·", "░", "▒", "▓", "▓", "█", "█"], Style { color: :yellow }),
   salt: Style { reverse: true },
   flake: Style { color: :red, bold: true, underline: true },
+  eaten_flake: Style { dim: true },
+  start: Style { color: :green, bold: true },
   cursor: Style { color: :cyan, bold: true, reverse: true, underline: true },
 }
 

@@ -62,9 +62,14 @@ fn flake_text(bites: Bites) -> Str {
 data Mark { text: Str, style: Style }
 
 fn mark_on(dish: Dish, square: Spot, palette: Palette) -> Mark? {
-  if not dish.ground.is_open(square) { return Mark { text: "::", style: palette.salt } }
   bites = dish.oats.at(square)
-  if bites > 0 { Mark { text: flake_text(bites), style: palette.flake } } else { none }
+  match dish.item_at(square) {
+    :nothing => none
+    :salt => Mark { text: "::", style: palette.salt }
+    :flake if bites > 0 => Mark { text: flake_text(bites), style: palette.flake }
+    :flake => Mark { text: "..", style: palette.eaten_flake }
+    :start => Mark { text: "**", style: palette.start }
+  }
 }
 
 // Returns the first of the `shown` squares to draw, out of `total` in one direction.
@@ -86,7 +91,7 @@ pub fn draw(edit frame: Frame, dish: Dish, cursor: Spot, palette: Palette) {
       (square, column) = (top_left.moved(x, y), x * columns_per_square)
       mark = mark_on(dish, square, palette)
       if square == cursor {
-        // Salt or a flake shows through the cursor, so that a key is seen to have worked.
+        // A mark shows through the cursor, so that a key is seen to have worked.
         frame.put(column, y, mark?.text else "[]", palette.cursor)
       } else if mark is some(shown) {
         frame.put(column, y, shown.text, shown.style)

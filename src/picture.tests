@@ -54,3 +54,15 @@ test "without colors, veins are drawn in heavier characters" {
   expect not text.contains("▀")
   expect 80 * 22 / 40 < text.count("▒") + text.count("▓") + text.count("█") < 80 * 22 / 2
 }
+
+test "an eaten flake leaves faint dots, and isn't counted" {
+  set_time_limit(120s)
+  var dish = Dish.new(1, 1, 1)
+  dish.drop_oat(Spot { x: 0, y: 0 })
+  for _ in 0..bites_per_flake / dish.specks.size { dish.step() }
+  expect dish.flake_count() == 0
+  for support in ColorSupport.all {
+    run = picture_of(dish, support: support).runs()[0][0]
+    expect run.text == ".." and run.style.dim
+  }
+}

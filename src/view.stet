@@ -35,10 +35,12 @@ const help = """
   Specks follow each other's trails, and gather
   into veins that link the oats () and shun
   the salt ::
+  An eaten flake leaves .. and a start shows as **
 
   arrows, h j k l   move, or with Shift, move far
   y u b n           move diagonally
   o                 drop an oat flake
+  i                 mark a start for the mold
   s                 pour salt on one square
   d                 start or end a line of salt
   w                 wipe a patch clean

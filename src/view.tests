@@ -362,11 +362,37 @@ test "any keys work in any window, however small" (
   steps: List<((Cramped, Cramped), u8)>,
 ) {
   var player = Player.new(first)
-  keys = "hjklHJKLyubnosdwmr ?"
+  keys = "hjklHJKLyubnoisdwmr ?"
   for (screen, choice) in steps.first_items(30) {
     player.resize(screen)
     player.press("{Char(keys[choice % keys.size])}")
     player.wait(1)
     expect player.app.dish.ground.has(player.app.cursor)
   }
+}
+
+test "a start and a flake replace each other, and salt or a wipe removes either" {
+  (keys, shown, flakes) = each(
+    ("i", "**", 0),
+    ("oi", "**", 0),
+    ("io", "()", 1),
+    ("si", "::", 0),
+    ("is", "::", 0),
+    ("iw", "", 0),
+    ("ow", "", 0),
+    ("isw", "", 0),
+    ("osw", "", 0),
+  )
+
+  var player = Player.paused()
+  player.press(keys + "l")
+  expect player.line(11).trim() == shown + "[]" and player.app.dish.flake_count() == flakes
+}
+
+test "a larger window keeps the starts and the flakes, and adds none" {
+  var player = Player.paused((4, 3))
+  player.press("iho")
+  player.resize((6, 4))
+  expect player.app.dish.layout().rows
+    == [[:flake, :start, :nothing], [:nothing, :nothing, :nothing]]
 }
