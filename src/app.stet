@@ -26,6 +26,7 @@ pub type Action =
   | wipe
   | change_temperament
   | toggle_pause
+  | grow_again
   | start_over
 
 pub type App {
@@ -46,8 +47,10 @@ pub type App {
     @dish.ground.keeps_lines_of(old @dish.ground)
   }
 
-  // Only time or a new start can put a speck, trail or smell anywhere.
-  claim every method except [apply, tick, start_over] { @dish.adds_nothing_to(old @dish) }
+  // Only time, growing again or starting over can put a speck, trail or smell anywhere.
+  claim every method except [apply, tick, grow_again, start_over] {
+    @dish.adds_nothing_to(old @dish)
+  }
 
 pub fn App.new(room: Room, arrangement: Arrangement, seed: Int) -> App {
   var seeds = random.new(seed)
@@ -115,7 +118,7 @@ spec fn App.touches(self, action: Action, square: Spot) -> Bool {
     :drop_oat | :mark_start | :pour_salt | :toggle_line => square == @cursor
     :wipe => square.is_within(1, @cursor)
     :change_temperament | :toggle_pause => false
-    :start_over => true
+    :grow_again | :start_over => true
   }
 }
 
@@ -129,9 +132,16 @@ spec fn App.has_drawn_from(self, start: Spot, right: Nudge, down: Nudge) -> Bool
 
 pub fn App.apply(edit self, action: Action) {
   claim if action is not :wipe | :start_over { @dish.ground.keeps_lines_of(old @dish.ground) }
-  claim if action is not :start_over { @dish.adds_nothing_to(old @dish) }
+  claim if action is not :grow_again | :start_over { @dish.adds_nothing_to(old @dish) }
   claim every square: Spot {
     (old self).touches(action, square) or @dish.matches_at(old @dish, square)
+  }
+
+  claim if action is :grow_again {
+    @dish.has_layout_of(old @dish)
+      and @dish.has_mold_only_on_starts()
+      and @dish.temperament == old @dish.temperament
+      and identical(self, App { ..old self, dish: @dish, is_drawing_line: false })
   }
 
   // A line that's being drawn has no gaps.
@@ -149,6 +159,7 @@ pub fn App.apply(edit self, action: Action) {
     :wipe => @wipe()
     :change_temperament => @dish.temperament = @dish.temperament.next()
     :toggle_pause => @is_paused = not @is_paused
+    :grow_again => @grow_again()
     :start_over => @start_over()
   }
 }
@@ -193,6 +204,11 @@ fn App.wipe(edit self) {
       if @dish.ground.has(square) { @dish.wipe(square) }
     }
   }
+}
+
+fn App.grow_again(edit self) {
+  @is_drawing_line = false
+  @dish.grow_again()
 }
 
 // A paused garden stays paused, so that it can be laid out before anything grows.

@@ -78,7 +78,7 @@ test "a paused dish changes only around the cursor" (actions: List<Action>) {
   for _ in 0..3 { app.tick() }
   app.apply(:toggle_pause)
   for action in actions {
-    if action is :toggle_pause | :start_over { continue }
+    if action is :toggle_pause | :grow_again | :start_over { continue }
     (before, from) = (app.dish, app.cursor)
     app.apply(action)
     app.tick()
@@ -144,4 +144,26 @@ fn App.open_squares(self) -> List<Spot> {
   List
     .filled_by(width * @dish.ground.height(), i => Spot { x: i % width, y: i / width })
     .filter(square => @dish.ground.is_open(square))
+}
+
+test "growing again keeps the layout, and puts three specks on each start or else everywhere" (
+  actions: List<Action>,
+) {
+  var app = after(actions)
+  before = app.dish.layout()
+  app.tick()
+  app.apply(:grow_again)
+  expect app.dish.layout() == before
+
+  starts = app.open_squares().filter(square => before.at(square) is :start)
+  seeded = if starts.is_empty() { app.open_squares() } else { starts }
+  expect app.dish.specks.size == 3 * seeded.size
+  for square in seeded {
+    expect app.dish.specks.count(speck => speck.at.square() == square) == 3
+  }
+}
+
+test "growing again isn't a replay" {
+  expect after([:mark_start, :grow_again]).dish.specks
+    != after([:mark_start, :grow_again, :grow_again]).dish.specks
 }

@@ -56,18 +56,18 @@ pub fn Dish.new(width: Size, height: Size, seed: Int) -> Dish {
   claim result.ground.width() == width and result.ground.height() == height
 
   floor = Ground.new(width, height)
-  var rng = random.new(seed), specks = List<Speck>()
-  for y in 0..height {
-    for x in 0..width {
-      for _ in 0..specks_per_square { specks.push(Speck.new(Spot { x, y }, edit rng)) }
-    }
+  var dish = Dish {
+    ground: floor,
+    oats: grid.filled(width, height, Bites(0)),
+    marks: grid.filled(width, height, Mark.nothing),
+    trail: Field.new(floor),
+    smell: Field.new(floor),
+    specks: [],
+    rng: random.new(seed),
   }
 
-  // Specks move in this order, which shouldn't favor any direction.
-  rng.shuffle(edit specks)
-  oats = grid.filled(width, height, Bites(0))
-  marks = grid.filled(width, height, Mark.nothing)
-  Dish { ground: floor, oats, marks, trail: Field.new(floor), smell: Field.new(floor), specks, rng }
+  dish.grow_again()
+  dish
 }
 
 pub fn Dish.item_at(self, square: Spot) -> Item {
@@ -182,6 +182,55 @@ spec fn Dish.has_no_oats(self, squares: Set<Spot>) -> Bool {
 
 spec fn Dish.has_no_food(self, squares: Set<Spot>) -> Bool {
   @has_no_oats(squares) and @smell.is_clean(squares)
+}
+
+spec fn Dish.is_start(self, square: Spot) -> Bool {
+  @marks.has(square) and @marks.at(square) is :start
+}
+
+// Returns whether all specks and trail are on the starts, if there are any starts.
+pub spec fn Dish.has_mold_only_on_starts(self) -> Bool {
+  every start: Spot, squares: Set<Spot> {
+    if @is_start(start) and (every square in squares { not @is_start(square) }) {
+      @has_no_mold(squares)
+    }
+  }
+}
+
+// Clears the mold and the smell, makes every flake whole, and puts down new specks on the starts.
+// If there are none, it puts them on every open square.
+pub fn Dish.grow_again(edit self) {
+  claim @has_layout_of(old self) and @temperament == old @temperament
+  claim every squares: Set<Spot> { @trail.is_clean(squares) and @smell.is_clean(squares) }
+  claim every square: Spot {
+    if @ground.has(square) {
+      @oats.at(square) == if @item_at(square) is :flake { bites_per_flake } else { 0 }
+    }
+  }
+
+  // So a pen with no start has no mold, and `keeps_pens_of` says that time brings it none.
+  claim @has_mold_only_on_starts()
+
+  (width, height) = (@ground.width(), @ground.height())
+  @oats = grid.made_by(width, height, square => {
+    Bites(if @marks.at(square) is :flake { bites_per_flake } else { 0 })
+  })
+
+  @trail = Field.new(@ground)
+  @smell = Field.new(@ground)
+  @specks.clear()
+  has_starts = @marks.rows.any(row => row.has(:start))
+  for y in 0..height {
+    for x in 0..width {
+      square = Spot { x, y }
+      gets_mold = if has_starts { @marks.at(square) is :start } else { @ground.is_open(square) }
+      if not gets_mold { continue }
+      for _ in 0..specks_per_square { @specks.push(Speck.new(square, edit @rng)) }
+    }
+  }
+
+  // Specks move in this order, which shouldn't favor any direction.
+  @rng.shuffle(edit @specks)
 }
 
 // Returns whether every speck in `before` is still there, on the same side of the pen's line, and

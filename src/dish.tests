@@ -581,3 +581,38 @@ test "the mold can't sense a start or an eaten flake" (seed: u32, x: Inner, y: I
   marked.run(30)
   expect marked.specks == bare.specks and marked.trail == bare.trail and marked.smell == bare.smell
 }
+
+const maze_flakes = [Spot { x: 3, y: 2 }, Spot { x: 36, y: 19 }]
+
+fn drawn_maze() -> Dish {
+  var dish = with_flakes(maze_flakes)
+  for (x, top) in [(8, 0), (16, 6), (24, 0), (32, 6)] {
+    for y in top..top + 16 { dish.pour_salt(Spot { x, y }) }
+  }
+
+  dish
+}
+
+test "growing again makes eaten flakes whole, and clears the trail and the smell" {
+  set_time_limit(120s)
+  var dish = drawn_maze()
+  for flake in maze_flakes { dish.oats.set(flake, 200) }  // Whole ones would last for minutes.
+  dish.run(200)
+  expect dish.flake_count() == 0 and dish.layout() == drawn_maze().layout()
+  dish.grow_again()
+  expect dish.oats == drawn_maze().oats and dish.specks.size == 2448
+  expect dish.trail == drawn_maze().trail and dish.smell == drawn_maze().smell
+}
+
+test "from a start at its entrance, the mold fills a maze and reaches the far flake in a minute" {
+  set_time_limit(240s)
+  var dish = drawn_maze(), has_arrived = false
+  dish.mark_start(Spot { x: 4, y: 5 })
+  dish.grow_again()
+  for _ in 0..60 {
+    dish.run(40)
+    if dish.veins().has(maze_flakes[1]) { has_arrived = true }
+  }
+
+  expect dish.specks.size == 2448 and has_arrived
+}

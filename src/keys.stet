@@ -24,6 +24,7 @@ table command_of(key: Key) -> Action? {
   :char('w')               => :wipe
   :char('m')               => :change_temperament
   :char(' ') or :char('p') => :toggle_pause
+  :char('g')               => :grow_again
   :char('r')               => :start_over
   else                     => none
 }

@@ -20,15 +20,17 @@ pub fn room_on(screen: (Int, Int)) -> Room {
   }
 }
 
+// These have to fit in 80 columns.
 const key_guide: [(Str, Str)] = [
-  ("←↑↓→", "move"),
+  ("←↑↓→", ""),
   ("o", "oat"),
   ("s", "salt"),
-  ("d", "salt line"),
+  ("d", "line"),
   ("w", "wipe"),
   ("m", "mood"),
   ("space", "pause"),
-  ("r", "restart"),
+  ("g", "grow"),
+  ("r", "new"),
 ]
 
 const help = """
@@ -46,6 +48,7 @@ const help = """
   w                 wipe a patch clean
   m                 change the mold's mood
   space, p          pause or resume
+  g                 grow again, from any starts
   r                 start over, with the next layout
   q                 quit
   """
@@ -94,7 +97,8 @@ fn press(edit app: App, key: Key, mods: Mods, screen: (Int, Int)) -> Bool {
     app.dish.ground.keeps_lines_of(old app.dish.ground)
   }
 
-  claim if key is not :char('r' | 'R') { app.dish.adds_nothing_to(old app.dish) }
+  claim if key is not :char('g' | 'G' | 'r' | 'R') { app.dish.adds_nothing_to(old app.dish) }
+  claim if key is :char('g' | 'G') { app.dish.has_layout_of(old app.dish) }
 
   // Scrolling the help never moves the cursor or changes the dish.
   claim if ui.scroll_by called { identical(app, old app) }
@@ -127,7 +131,10 @@ fn status(app: App) -> List<Run> {
 }
 
 fn census(dish: Dish) -> Text {
-  if dish.specks.is_empty() { return "The mold is gone. Press r to start over." }
+  if dish.specks.is_empty() {
+    return "The mold is gone. Press g to regrow, r to start over."
+  }
+
   specks = "{dish.specks.size.with_commas()} speck{if dish.specks.size == 1 { "" } else { "s" }}"
   "{specks}, {dish.flake_count().with_noun("flake", "flakes")}, {dish.temperament.name}"
 }
@@ -137,7 +144,9 @@ fn guide_runs(guide: [(Str, Str)]) -> List<Run> {
   for (key, job) in guide {
     if not runs.is_empty() { runs.push(Run { text: "  " }) }
     runs.push(Run { text: key, style: Style { bold: true } })
-    runs.push(Run { text: " {job}", style: Style { dim: true } })
+    if not job.is_empty() {
+      runs.push(Run { text: " {job}", style: Style { dim: true } })
+    }
   }
 
   runs

@@ -232,7 +232,7 @@ test "if all of the mold is wiped out, the screen says how to start over" {
   var player = Player.new((80, 3))
   player.press("HHHHd" + "L".repeat(8) + "d")
   player.wait(2)
-  expect player.line(1).contains("The mold is gone. Press r")
+  expect player.line(1).contains("The mold is gone. Press g to regrow, r to start over.")
   player.press("r")
   expect player.line(1).contains("120 specks")
 }
@@ -362,7 +362,7 @@ test "any keys work in any window, however small" (
   steps: List<((Cramped, Cramped), u8)>,
 ) {
   var player = Player.new(first)
-  keys = "hjklHJKLyubnoisdwmr ?"
+  keys = "hjklHJKLyubnoisdwmgr ?"
   for (screen, choice) in steps.first_items(30) {
     player.resize(screen)
     player.press("{Char(keys[choice % keys.size])}")
@@ -395,4 +395,44 @@ test "a larger window keeps the starts and the flakes, and adds none" {
   player.resize((6, 4))
   expect player.app.dish.layout().rows
     == [[:flake, :start, :nothing], [:nothing, :nothing, :nothing]]
+}
+
+fn Player.with_maze() -> Player {
+  var player = Player.paused()
+  for (x, top) in [(8, 0), (16, 6), (24, 0), (32, 6)] { player.press_at(x, top, "dJJJd") }
+  for (x, y) in [(3, 2), (36, 19)] { player.press_at(x, y, "o") }
+  player
+}
+
+test "g clears the trail, and keeps the layout, the mood and the pause" {
+  (keys, flakes) = each(("", "2 flakes"), ("w", "1 flake"))
+  var player = Player.with_maze()
+  player.press(" ")
+  player.wait(10)
+  player.press_at(3, 2, " " + keys + "mg")
+  expect player.salt_count() == 64 and not player.look().text().contains("▀")
+  expect player.line(22).contains("PAUSED  2,448 specks, {flakes}, restless")
+}
+
+test "g puts the mold on the start, or everywhere once that's salted" {
+  var player = Player.with_maze()
+  player.press_at(4, 5, "i")
+  player.press_at(8, 0, "i")
+  expect player.look().text().count("**") == 1 and player.line(22).contains("2,448 specks")
+  player.press("g")
+  expect player.app.dish.specks.map(speck => speck.at.square())
+    == List.filled(3, Spot { x: 4, y: 5 })
+  player.press_at(4, 5, "sg")
+  expect player.line(22).contains("2,445 specks")
+  expect Set.of(player.app.dish.specks.map(speck => speck.at.square())).size == 815
+}
+
+test "g ends a line, and keeps the cursor and the whole dish in a smaller window" {
+  var player = Player.with_maze()
+  player.resize((20, 8))
+  player.press("ld")
+  before = player.app
+  player.press("g")
+  expect player.app.dish.layout() == before.dish.layout()
+  expect player.app.cursor == before.cursor and not player.app.is_drawing_line
 }
