@@ -36,6 +36,8 @@ pub type App {
   pub readonly is_paused: Bool = false,
   pub readonly is_drawing_line: Bool = false,  // The cursor pours salt wherever it goes.
   pub is_showing_help: Bool = false,
+  pub file: Path? = none,    // What was opened or last saved, which the next save replaces.
+  pub notice: Text? = none,  // It's shown until the next key.
   room: Room,
   seeds: Rng,
 }
@@ -144,6 +146,9 @@ pub fn App.apply(edit self, action: Action) {
       and identical(self, App { ..old self, dish: @dish, is_drawing_line: false })
   }
 
+  // A new dish is never saved over the old one's file.
+  claim if action is :start_over { @file is none } else { identical(@file, old @file) }
+
   // A line that's being drawn has no gaps.
   claim if old @is_drawing_line and action is :move(right, down) | :move_far(right, down) {
     @is_drawing_line and @has_drawn_from(old @cursor, right, down)
@@ -217,6 +222,7 @@ fn App.start_over(edit self) {
   temperament = @dish.temperament
   @dish = new_dish(@room, @arrangement, edit @seeds)
   @dish.temperament = temperament
+  @file = none
   @cursor = middle_of(@room)
   @is_drawing_line = false
 }

@@ -1,11 +1,14 @@
 // What the screen shows, and how keys and time reach the garden.
+import io
 import extra/term_ui as ui
 import extra/tui { Key, Mods, Run, Style }
 import ./app { App, Room }
 import ./dish { Dish }
 import ./keys
+import ./layout
 import ./palette { Palette }
 import ./picture
+import ./storage
 
 const tick = 50ms
 
@@ -30,6 +33,7 @@ const key_guide: [(Str, Str)] = [
   ("m", "mood"),
   ("space", "pause"),
   ("g", "grow"),
+  ("v", "save"),
   ("r", "new"),
 ]
 
@@ -49,6 +53,7 @@ const help = """
   m                 change the mold's mood
   space, p          pause or resume
   g                 grow again, from any starts
+  v                 save the layout as a text file
   r                 start over, with the next layout
   q                 quit
   """
@@ -77,7 +82,13 @@ pub fn show(edit app: App, screen: (Int, Int), palette: Palette) {
     ui.styled_text(guide_runs([("?", "help"), ("q", "quit")]), wraps: false)
   })
 
-  ui.styled_text(guide_runs(key_guide), wraps: false)
+  if app.notice is some(notice) {
+    // It wraps, so that a long name can't hide why a save failed.
+    ui.text(notice, Style { bold: true })
+  } else {
+    ui.styled_text(guide_runs(key_guide), wraps: false)
+  }
+
   if app.is_showing_help {
     ui.dialog("help", "Slime Mold Garden", width: :fixed(help_width), () => {
       if help_fits(screen) {
@@ -103,16 +114,40 @@ fn press(edit app: App, key: Key, mods: Mods, screen: (Int, Int)) -> Bool {
   // Scrolling the help never moves the cursor or changes the dish.
   claim if ui.scroll_by called { identical(app, old app) }
 
-  if mods.has_ctrl { return false }
+  // Nor does saving change the garden.
+  claim if key is :char('v' | 'V') {
+    identical(app.dish, old app.dish)
+      and app.cursor == old app.cursor
+      and app.is_paused == old app.is_paused
+      and app.is_drawing_line == old app.is_drawing_line
+  }
+
   if app.is_showing_help and keys.scroll_for(key, mods) is some(rows) and not help_fits(screen) {
     ui.scroll_by("help text", rows)
     return true
   }
 
+  app.notice = none
+  if mods.has_ctrl { return false }
   app.is_showing_help = key == :char('?') and not app.is_showing_help
   if key is :char('q' | 'Q') { ui.quit() }
+  if key is :char('v' | 'V') and mods is :plain | :shift { save(edit app) }
   if keys.action_for(key, mods) is some(action) { app.apply(action) }
   true
+}
+
+fn save(edit app: App) {
+  path = storage.save(app.dish.layout(), app.file) catch e {
+    app.notice = match e {
+      layout.Refusal(refusal) => "Couldn't save: {refusal.message()}"
+      io.Error(error) => "Couldn't save {error.unquoted()}"
+    }
+
+    return
+  }
+
+  app.notice = "Saved to {path.display()}"
+  app.file = path
 }
 
 fn status(app: App) -> List<Run> {

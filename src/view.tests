@@ -1,6 +1,9 @@
+import system { FakeDisk }
 import extra/tui { Frame }
 import ./grid { Spot }
 import ./pens { Pens }
+
+with Fs, Disk, FileInfo, FileControl = FakeDisk.new()
 
 // Runs the view with no terminal.
 type Player { app: App, session: ui.Session, screen: (Int, Int) }
@@ -362,7 +365,7 @@ test "any keys work in any window, however small" (
   steps: List<((Cramped, Cramped), u8)>,
 ) {
   var player = Player.new(first)
-  keys = "hjklHJKLyubnoisdwmgr ?"
+  keys = "hjklHJKLyubnoisdwmgvr ?"
   for (screen, choice) in steps.first_items(30) {
     player.resize(screen)
     player.press("{Char(keys[choice % keys.size])}")
@@ -435,4 +438,63 @@ test "g ends a line, and keeps the cursor and the whole dish in a smaller window
   player.press("g")
   expect player.app.dish.layout() == before.dish.layout()
   expect player.app.cursor == before.cursor and not player.app.is_drawing_line
+}
+
+test "v takes an unused name, and then replaces that file until r is pressed" {
+  io.save("garden-1.txt", "mine")
+  var player = Player.with_maze()
+  player.press_at(4, 5, "iv")
+  first = io.read_text("garden-2.txt")
+  expect player.line(23) == "Saved to ./garden-2.txt"
+  expect first.size == 902 and first.lines().map(line => line.size) == List.filled(22, 40)
+  expect first.lines()[2] == "...o....#...............#..............."
+  expect first.lines()[5] == "....*...#...............#..............."
+
+  player.press_at(3, 2, "iv")
+  second = first.replace("...o....#", "...*....#")
+  expect io.read_text("garden-2.txt") == second and second != first
+
+  player.press("rv")
+  expect player.line(23) == "Saved to ./garden-3.txt"
+    and io.read_text("garden-3.txt").count("o") == 8
+  expect io.read_text("garden-1.txt") == "mine" and io.read_text("garden-2.txt") == second
+}
+
+test "the screen says where it saved until the next key, and saving doesn't end a line" {
+  var player = Player.new()
+  player.press("dv")
+  player.wait(3)
+  expect player.line(23) == "Saved to ./garden-1.txt" and player.line(22).contains("POURING")
+  player.press(each("l", "x", "?", "\x01"))
+  expect not player.look().text().contains("Saved")
+}
+
+test "the screen says why it couldn't save, however long the file's name is" {
+  var player = Player.paused()
+  player.app.file = "./{"gone".repeat(each(1, 30))}/maze.txt"
+  player.press("v")
+  shown = player.look().text().words().list().join(" ")
+  expect shown.contains("Couldn't save") and shown.contains("maze.txt: no such file or folder")
+}
+
+test "the screen says when a layout is too large to save" {
+  var player = Player.paused()
+  player.resize((400, 153))
+  player.press("v")
+  expect player.line(152) == "Couldn't save: the layout has over 30,000 squares"
+  expect Fs.files.is_empty()
+}
+
+test "at 80 by 24 the whole footer shows, and so does the whole help" {
+  var player = Player.paused()
+  expect player.line(23)
+    == "←↑↓→  o oat  s salt  d line  w wipe  m mood  space pause  g grow  v save  r new"
+  player.press("?")
+  expect player.help_rows().join("") == whole_help
+  shown = player.look().text().words().list().join(" ")
+  for words in [
+    "i mark a start", "g grow again", "v save", "flake leaves ..", "start shows as **",
+  ] {
+    expect shown.contains(words)
+  }
 }
