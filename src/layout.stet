@@ -1,5 +1,5 @@
 // What was put on each square of a dish, apart from the mold, and how that's written as text.
-import ./grid { Grid }
+import ./grid { Grid, Spot }
 
 pub table Item | symbol: u8 {
   nothing      | '.'
@@ -12,11 +12,15 @@ pub type Layout = Grid<Item>
 
 const max_squares = 30_000
 
-pub type Refusal = too_large
+// Lines and columns are counted from 1.
+pub type Refusal = too_large | no_squares | other_character(line: Int, column: Int)
 
 pub fn Refusal.message(self) -> Text {
   match self {
     :too_large => "the layout has over {max_squares.with_commas()} squares"
+    :no_squares => "it has no squares"
+    :other_character(line, column) =>
+      "the character at line {line}, column {column} isn't one of . # o *"
   }
 }
 
@@ -34,4 +38,47 @@ pub fn encode(layout: Layout) -> List<u8> {
   }
 
   text
+}
+
+// Reads a layout's text a piece at a time, so that a huge file is refused without being held.
+pub type Decoder {
+  items: Map<Spot, Item>,
+  x: Size = 0,  // This and `y` are the next character's square.
+  y: Size = 0,
+  width: Size = 0,  // of the longest line so far
+  is_after_cr: Bool = false,
+}
+
+pub fn Decoder.new() -> Decoder { Decoder { items: Map() } }
+
+pub fn Decoder.add(edit self, text: [u8]) {
+  for byte in text { @add_byte(byte) }
+}
+
+fn Decoder.add_byte(edit self, byte: u8) {
+  if byte == '\n' {
+    (@x, @y, @is_after_cr) = (0, @y + 1, false)
+  } else if @is_after_cr {
+    fail @other_character()
+  } else if byte == '\r' {
+    @is_after_cr = true
+  } else {
+    item = Item.all.first_where(it => it.symbol == byte) else fail @other_character()
+    @width = max(@width, @x + 1)
+    if not is_too_large(@width, @y + 1) { @items[Spot { x: @x, y: @y }] = item }
+    @x += 1
+  }
+}
+
+fn Decoder.other_character(self) -> Refusal { :other_character(@y + 1, @x + 1) }
+
+// Short lines are filled out to the longest, and the last needn't end in a newline.
+pub fn Decoder.finish(self) -> Layout {
+  claim if succeeds { 1 <= result.width * result.height() <= 30_000 }
+
+  if @is_after_cr { fail @other_character() }
+  if @width == 0 { fail Refusal.no_squares }
+  height = if @x > 0 { @y + 1 } else { @y }
+  if is_too_large(@width, height) { fail Refusal.too_large }
+  grid.made_by(@width, height, square => @items.get(square) else Item.nothing)
 }
