@@ -3,6 +3,7 @@ import random { Rng }
 import ./arrangement { Arrangement }
 import ./dish { Dish }
 import ./grid { Spot }
+import ./layout { Layout }
 
 const steps_per_tick = 2
 
@@ -58,6 +59,24 @@ pub fn App.new(room: Room, arrangement: Arrangement, seed: Int) -> App {
   var seeds = random.new(seed)
   dish = new_dish(room, arrangement, edit seeds)
   App { dish, arrangement, cursor: middle_of(room), room, seeds }
+}
+
+// The dish grows before the mold is put down, so that a layout with no starts has mold all over.
+pub fn App.opened(room: Room, items: Layout, file: Path, seed: Int) -> App {
+  claim if room.width <= items.width and room.height <= items.height() {
+    result.dish.has_layout(items)
+  }
+
+  claim result.dish.has_mold_only_on_starts()
+
+  var seeds = random.new(seed)
+  var dish = Dish.from_layout(items, seeds.below(Int.max_value()))
+  dish.grow_to(room.width, room.height)
+  dish.grow_again()
+  cursor = middle_of(Room { width: dish.ground.width(), height: dish.ground.height() })
+
+  // The scattered oats come after the bare dish.
+  App { dish, arrangement: :bare, cursor, is_paused: true, file, room, seeds }
 }
 
 fn middle_of(room: Room) -> Spot { Spot { x: room.width / 2, y: room.height / 2 } }

@@ -26,6 +26,12 @@ pub type Bites = Int where 0 <= it <= bites_per_flake
 // What was put on a square, other than salt. A flake's mark stays once it's eaten.
 type Mark = nothing | flake | start
 
+table mark_for(item: Item) -> Mark {
+  :nothing or :salt => :nothing
+  :flake            => :flake
+  :start            => :start
+}
+
 pub type Dish {
   pub readonly ground: Ground,
   pub readonly oats: Grid<Bites>,  // What's left of the flake on each square.
@@ -55,19 +61,26 @@ pub type Dish {
 pub fn Dish.new(width: Size, height: Size, seed: Int) -> Dish {
   claim result.ground.width() == width and result.ground.height() == height
 
-  floor = Ground.new(width, height)
-  var dish = Dish {
+  var dish = Dish.from_layout(grid.filled(width, height, Item.nothing), seed)
+  dish.grow_again()
+  dish
+}
+
+// Returns a dish that has no mold or oats until `grow_again` is called.
+pub fn Dish.from_layout(items: Layout, seed: Int) -> Dish {
+  claim result.has_layout(items)
+
+  (width, height) = (items.width, items.height())
+  floor = Ground.with_salt(grid.made_by(width, height, square => items.at(square) is :salt))
+  Dish {
     ground: floor,
     oats: grid.filled(width, height, Bites(0)),
-    marks: grid.filled(width, height, Mark.nothing),
+    marks: grid.made_by(width, height, square => mark_for(items.at(square))),
     trail: Field.new(floor),
     smell: Field.new(floor),
     specks: [],
     rng: random.new(seed),
   }
-
-  dish.grow_again()
-  dish
 }
 
 pub fn Dish.item_at(self, square: Spot) -> Item {
@@ -79,7 +92,19 @@ pub fn Dish.item_at(self, square: Spot) -> Item {
 }
 
 pub fn Dish.layout(self) -> Layout {
+  claim @has_layout(result)
+
   grid.made_by(@ground.width(), @ground.height(), square => @item_at(square))
+}
+
+pub spec fn Dish.has_layout(self, items: Layout) -> Bool {
+  items.width == @ground.width() and items.height() == @ground.height() and every square: Spot {
+    if items.has(square) {
+      (items.at(square) is :salt) == @ground.is_salted(square)
+        and (items.at(square) is :flake) == (@marks.at(square) is :flake)
+        and (items.at(square) is :start) == (@marks.at(square) is :start)
+    }
+  }
 }
 
 pub spec fn Dish.has_layout_of(self, other: Dish) -> Bool {

@@ -11,6 +11,8 @@ pub fn Ground.new(width: Size, height: Size) -> Ground {
   Ground { salt: grid.filled(width, height, false) }
 }
 
+pub fn Ground.with_salt(take salt: Grid<Bool>) -> Ground { Ground { salt } }
+
 pub fn Ground.width(self) -> Size { @salt.width }
 pub fn Ground.height(self) -> Size { @salt.height() }
 

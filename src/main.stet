@@ -4,23 +4,36 @@
 import cli
 import io
 import screen_io { ScreenIo }
+import system
 import terminal
 import extra/term_ui as ui
 import ./app { App }
+import ./layout { Layout }
 import ./palette
+import ./storage
 import ./view
 
 // Grows a slime mold in the terminal, for you to feed with oats and steer with salt.
-data Options is cli.Cli {}
+data Options {
+  file: cli.File?,  // a layout to open
+}
+
+Options is cli.Cli { file as "FILE" }
+
+data Opened { file: Path, items: Layout }
 
 // How long the program has to finish after a signal such as SIGTERM.
 const time_to_stop = 5s
 
 // Takes over the terminal, runs the view until it ends, and then puts the terminal back.
-fn run_on_screen() -> ui.Ending {
+fn run_on_screen(opened: Opened?) -> ui.Ending {
   (ending, received) = terminal.full_screen(time_to_stop, screen => with ScreenIo = screen.io() {
     look = palette.for_terminal(ScreenIo.palette())
-    var app = App.new(view.room_on(screen.size()), :scatter, Random.below(Int.max_value()))
+    (room, seed) = (view.room_on(screen.size()), Random.below(Int.max_value()))
+    var app = match opened {
+      some(it) => App.opened(room, it.items, it.file, seed)
+      none => App.new(room, :scatter, seed)
+    }
 
     // `ui.run` would copy the whole dish twice for each event.
     options = ui.Options { uses_mouse: false }
@@ -35,8 +48,24 @@ fn run_on_screen() -> ui.Ending {
 }
 
 fn main() -> u8 {
-  _ = cli.read<Options>("slime") catch e { return cli.report(e) }
-  ending = run_on_screen() catch e { return io.report(1, "slime: can't use the terminal: {e}") }
+  options = cli.read<Options>("slime") catch e { return cli.report(e) }
+  var opened: Opened? = none
+  if options.file is some(file) {
+    items = storage.open(file.path()) catch e {
+      why = match e {
+        layout.Refusal(refusal) => "{file.text()}: {refusal.message()}"
+        io.Error(error) => error.unquoted()
+      }
+
+      return io.report(1, "slime: can't open {system.unquoted_line(why)}")
+    }
+
+    opened = Opened { file: file.path(), items }
+  }
+
+  ending = run_on_screen(opened) catch e {
+    return io.report(1, "slime: can't use the terminal: {e}")
+  }
 
   match ending {
     :quit => 0

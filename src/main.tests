@@ -1,10 +1,11 @@
 // These tests run the real main on a fake terminal. Time is simulated, so waiting takes no time.
 import sockets { FakeSignals }
-import system { FakeEnv, FakeLog, FakeStdin, FakeStdout }
+import system { FakeDisk, FakeEnv, FakeLog, FakeStdin, FakeStdout }
 import unix { FakeTerminal }
 import extra/tui
 
 with Env = FakeEnv.new(),
+  Fs, Disk, FileInfo, FileControl = FakeDisk.new(),
   Log = FakeLog.new(),
   Signals = FakeSignals.new(),
   Stdin = FakeStdin { input: [], stays_open: true },
@@ -60,4 +61,50 @@ test "the help opens and closes while the garden is paused" {
   Stdin.after(200ms, keys)
   Stdin.after(300ms, "\x03")
   expect main() == 130 and last_screen(80, 24).contains("move diagonally") == (keys == "?")
+}
+
+fn open_at_start(path: Str, text: Str) {
+  Fs.write_file(path, text)
+  Env.arguments = [path]
+}
+
+test "a layout that's written by hand opens paused, and fills the window" {
+  run_as_written()
+  (first, specks) = each(("*", "3"), (".", "2,574"))
+  open_at_start("pen.txt", "{first}.#\r\n..#.o\r\n..#")
+  Stdin.after(1s, "q")
+  expect main() == 0
+  lines = last_screen(80, 24).lines().map(line => Text(line))
+  expect lines[22].contains("PAUSED  {specks} specks, 1 flake,") and lines[1] == "    ::  ()"
+  expect lines[..22].all(line => line.find_bytes("::") == 4) and lines[11].find_bytes("[]") == 40
+}
+
+test "a file that's refused is named, and the screen isn't taken over" {
+  (text, why) = each(
+    ("..#\n.x#\n", "the character at line 2, column 2 isn't one of . # o *"),
+    ("", "it has no squares"),
+    ("\n\n", "it has no squares"),
+    ((".".repeat(200) + "\n").repeat(151), "the layout has over 30,000 squares"),
+  )
+
+  open_at_start("bad.txt", text)
+  expect main() == 1 and Stdout.out.is_empty()
+  expect Log.lines == ["slime: can't open bad.txt: {why}"]
+}
+
+test "a file that can't be read is refused" {
+  if each(false, true) { io.make_folders("maze") }
+  Env.arguments = ["maze"]
+  expect main() == 1 and Stdout.out.is_empty()
+  expect Log.lines[0].starts_with("slime: can't open maze: ")
+}
+
+test "v replaces the file that was opened, until r is pressed" {
+  run_as_written()
+  open_at_start("mazes/one.txt", "#")
+  Stdin.after(1s, "ivrvq")
+  expect main() == 0
+  saved = io.read_text("mazes/one.txt")
+  expect saved.size == 902 and saved.starts_with("#.") and saved.find('*') == 11 * 41 + 20
+  expect io.read_text("garden-1.txt").count("o") == 8
 }

@@ -5,6 +5,14 @@ import ./layout { Layout }
 // How long to wait for another garden that's saving under the same new name.
 const turn_time = 1s
 
+pub fn open(path: Path) -> Layout {
+  claim never uses files except [files.read]
+
+  var decoder = layout.Decoder.new()
+  io.open(path).read_with(piece => decoder.add(piece))
+  decoder.finish()
+}
+
 // Replaces `file`, or takes a new name if that's none. Returns where it saved.
 pub fn save(items: Layout, file: Path?) -> Path {
   // Both of these write all of a file or none of it, and only the first can replace one.

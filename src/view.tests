@@ -498,3 +498,51 @@ test "at 80 by 24 the whole footer shows, and so does the whole help" {
     expect shown.contains(words)
   }
 }
+
+fn Player.opening(file: Path, screen: (Int, Int) = (80, 24)) -> Player {
+  var player = Player.new(screen)
+  player.app = App.opened(room_on(screen), storage.open(file), file, 1)
+  player
+}
+
+test "a saved maze opens whole in a smaller window, and r goes on to the scattered oats" {
+  var author = Player.with_maze()
+  author.press_at(4, 5, "iv")
+  saved = io.read("garden-1.txt")
+
+  var player = Player.opening("garden-1.txt", (40, 12))
+  player.press("gv")
+  expect player.app.cursor == Spot { x: 20, y: 11 } and player.line(11).contains("Saved")
+  expect io.read("garden-1.txt") == saved and Fs.files.size == 1
+  player.press("r")
+  expect player.app.arrangement is :scatter
+}
+
+test "a sealed part with no start stays dark, and its flake stays whole" {
+  set_time_limit(120s)
+  io.save("pen.txt", "*.#\r\n..#.o\r\n..#")
+  var player = Player.opening("pen.txt")
+  before = player.app.dish
+  player.press(" ")
+  for _ in 0..200 {
+    player.app.tick()
+    expect player.app.dish.specks.size <= 132
+  }
+
+  expect player.app.dish.specks.size == 132 and player.app.dish.oats == before.oats
+  expect player.app.dish.trail.levels.rows.all(row => row[8..].all(level => level == 0))
+}
+
+test "a save fails while the folder is gone, and uses the same name once it's back" {
+  Fs.write_file("mazes/one.txt", "*")
+  var player = Player.opening("mazes/one.txt")
+  io.remove_tree("mazes")
+  player.press(" v")
+  player.wait(5)
+  expect player.line(23) == "Couldn't save mazes/one.txt: no such file or folder"
+  expect player.app.dish.specks.size > 3
+
+  io.make_folders("mazes")
+  player.press("v")
+  expect player.line(23) == "Saved to mazes/one.txt" and io.read("mazes/one.txt").size == 902
+}
