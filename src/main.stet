@@ -22,6 +22,10 @@ Options is cli.Cli { file as "FILE" }
 
 data Opened { file: Path, items: Layout }
 
+fn open(path: Path) -> Opened {
+  Opened { items: storage.open(path), file: storage.full_path(path) }
+}
+
 // How long the program has to finish after a signal such as SIGTERM.
 const time_to_stop = 5s
 
@@ -51,7 +55,7 @@ fn main() -> u8 {
   options = cli.read<Options>("slime") catch e { return cli.report(e) }
   var opened: Opened? = none
   if options.file is some(file) {
-    items = storage.open(file.path()) catch e {
+    opened = open(file.path()) catch e {
       why = match e {
         layout.Refusal(refusal) => "{file.text()}: {refusal.message()}"
         io.Error(error) => error.unquoted()
@@ -59,8 +63,6 @@ fn main() -> u8 {
 
       return io.report(1, "slime: can't open {system.unquoted_line(why)}")
     }
-
-    opened = Opened { file: file.path(), items }
   }
 
   ending = run_on_screen(opened) catch e {

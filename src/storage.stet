@@ -1,5 +1,6 @@
 // The files that layouts are kept in.
 import io
+import system
 import ./layout { Layout }
 
 // How long to wait for another garden that's saving under the same new name.
@@ -11,6 +12,12 @@ pub fn open(path: Path) -> Layout {
   var decoder = layout.Decoder.new()
   io.open(path).read_with(piece => decoder.add(piece))
   decoder.finish()
+}
+
+// If the current folder is removed and made again, only a full path leads to the new one. A pipe
+// has no full path, so it keeps the name that it was given.
+pub fn full_path(path: Path) -> Path {
+  system.any_path(io.real_path(path)) catch io.Error { reason: :missing, .. } { path }
 }
 
 // Replaces `file`, or takes a new name if that's none. Returns where it saved.
