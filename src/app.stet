@@ -10,6 +10,9 @@ const steps_per_tick = 2
 // How many squares the cursor goes in a long move.
 const long_move = 5
 
+// The most squares that a dish gains at once, beyond what the window can show.
+const max_unseen_growth = 100_000
+
 // How many squares fit across and down the window.
 pub data Room { width: Extent, height: Extent }
 pub type Extent = Size where it >= 1
@@ -71,7 +74,7 @@ pub fn App.opened(room: Room, items: Layout, file: Path, seed: Int) -> App {
 
   var seeds = random.new(seed)
   var dish = Dish.from_layout(items, seeds.below(Int.max_value()))
-  dish.grow_to(room.width, room.height)
+  grow_to_fill(edit dish, room)
   dish.grow_again()
   cursor = middle_of(Room { width: dish.ground.width(), height: dish.ground.height() })
 
@@ -99,7 +102,15 @@ pub fn App.fit(edit self, room: Room) {
 
   if room == @room { return }
   @room = room
-  @dish.grow_to(room.width, room.height)
+  grow_to_fill(edit @dish, room)
+}
+
+// A layout of one row of 30,000 squares would grow to 660,000 in a usual window, and each key would
+// then wait for seconds behind a tick. So a dish that long and thin keeps its size.
+fn grow_to_fill(edit dish: Dish, room: Room) {
+  (width, height) = (dish.ground.width(), dish.ground.height())
+  added = max(width, room.width) * max(height, room.height) - width * height
+  if added <= room.width * room.height + max_unseen_growth { dish.grow_to(room.width, room.height) }
 }
 
 // A claim can't edit a dish, so it calls this.

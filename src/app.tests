@@ -167,3 +167,18 @@ test "growing again isn't a replay" {
   expect after([:mark_start, :grow_again]).dish.specks
     != after([:mark_start, :grow_again, :grow_again]).dish.specks
 }
+
+test "a long, thin layout grows to fill the window, unless that would make keys wait" {
+  set_time_limit(120s)
+  (given, expected) = each(
+    ((2000, 1), (2000, 22)),
+    ((1, 1000), (40, 1000)),
+    ((30_000, 1), (30_000, 1)),
+    ((1, 30_000), (1, 30_000)),
+  )
+
+  items = grid.filled(given.0, given.1, layout.Item.nothing)
+  var app = App.opened(Room { width: 39, height: 21 }, items, "thin.txt", 1)
+  app.fit(Room { width: 40, height: 22 })
+  expect (app.dish.ground.width(), app.dish.ground.height()) == expected
+}
