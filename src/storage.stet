@@ -25,6 +25,8 @@ pub fn save(items: Layout, file: Path?) -> Path {
   // Both of these write all of a file or none of it, and only the first can replace one.
   claim never uses files except [files.read, io.save, io.save_new]
   claim before io.save(path, _, _) { file is some(own) and identical(path, own) }
+  claim before io.save(_, bytes, _) { layout.encode(items) returned bytes }
+  claim before io.save_new(_, bytes, _) { layout.encode(items) returned bytes }
 
   text = layout.encode(items)
   path = file else return save_under_new_name(text)
