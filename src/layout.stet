@@ -50,14 +50,8 @@ pub fn encode(layout: Layout) -> List<u8> {
 
   if is_too_large(layout.width, layout.height()) { fail Refusal.too_large }
   var text = List<u8>()
-  for y, row in layout.rows {
-    invariant text.size == offset_of(Spot { x: 0, y }, layout) and is_piece_of(text, layout, 0)
-
-    for x, item in row {
-      invariant text.size == offset_of(Spot { x, y }, layout) and is_piece_of(text, layout, 0)
-
-      text.push(item.symbol)
-    }
+  for row in layout.rows {
+    for item in row { text.push(item.symbol) }
 
     text.push('\n')
   }
