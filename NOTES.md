@@ -1,7 +1,11 @@
 # Notes
 
 ## Open questions about the spec
-None.
+- Should a very long, thin layout grow to fill the window? One row of 30,000 squares would become
+  660,000 at 80 by 24, where a key takes 2.5 s, and one column would make it 10 s. Rule 6 comes
+  first for now: a dish keeps its size if it would gain over 100,000 more than the window shows.
+- Should a dish that a window has grown past 30,000 squares be saved anyway? For now it isn't, so a
+  file of 2,000 by 1 opens at 80 by 24, and then can't be saved.
 
 ## Rules that must always hold
 1. Nothing crosses an unbroken line of salt, even a diagonal one: no speck, no trail and no smell.
@@ -45,6 +49,7 @@ None.
   mold spreads differently each time.
 - Until the next key, the screen says where `v` saved, or why it couldn't, in place of the row of
   keys. A save that fails doesn't change which file the next one replaces.
+- A file that was opened is saved by its full path, with links followed, and the screen shows that.
 - An opened layout grows to fill the window before the mold is put down. The cursor begins in the
   middle of that dish, and `r` goes on to the scattered oats.
 - In a file, empty lines at the end are rows too. A space, a byte-order mark and a CR with no LF

@@ -5,18 +5,21 @@ toward the strongest one ahead. In a few seconds they gather into yellow veins. 
 and the veins link them. Pour salt `::` across a vein and the mold feels for a way around.
 
     stet build
-    tmp/main
+    tmp/main            # or tmp/main FILE, to open a layout
 
 | Key | What it does |
 |-|-|
 | arrows, or `h` `j` `k` `l` | Move the cursor. With Shift, move five squares |
 | `y` `u` `b` `n` | Move diagonally. The number pad moves in all eight directions too |
 | `o` | Drop an oat flake |
+| `i` | Mark a start, where `g` puts the mold |
 | `s` | Pour salt on one square |
 | `d` | Start or end a line of salt, which follows the cursor |
 | `w` | Wipe a patch clean |
 | `m` | Change the mold's mood: curious, restless or calm |
 | space or `p` | Pause or resume |
+| `g` | Grow the mold again on this layout |
+| `v` | Save the layout |
 | `r` | Start over with the next layout: scattered oats, a ring, a salt maze or a bare dish |
 | `?` | Show the keys. If they don't all fit, scroll with the up and down arrows, or `k` and `j` |
 | `q` | Quit |
@@ -26,6 +29,36 @@ repels the mold, so it can be slow to find one of two or three, and seldom finds
 
 It looks best in true color, and also works with 256 colors, 16 or none. The whole dish keeps
 moving, so over a slow connection keys wait behind the picture, and a smaller window answers faster.
+
+## Keeping a layout
+A *layout* is the dish's size and what was put on each square: salt, a flake or a start `**`. A
+flake stays in it once it's eaten, and shows as a faint `..`. `g` clears the mold, makes every flake
+whole, and puts three specks on each start, or on every open square if there are no starts.
+
+`v` saves the layout over the file that was opened or last saved. If there's none, or after `r`, it
+takes the first unused name of garden-1.txt, garden-2.txt and so on, in the current folder.
+
+You can also write one by hand, with `.` for nothing, `#` for salt, `o` for a flake and `*` for a
+start. Short lines are filled with `.`. Put this in maze.txt, run `tmp/main maze.txt`, and press
+space, since it opens paused.
+
+```
+########################
+#.......#..............#
+#..*....#..............#
+#.......#..............#
+#..o....#..............#
+#.......#.......#......#
+#...............#......#
+#...............#......#
+#...............#...o..#
+#...............#......#
+########################
+```
+
+A layout of over 30,000 squares is neither opened nor saved. The dish grows to fill a larger window,
+which can take it over that. One that's thousands of squares long and only a few across may keep its
+size, since keys would lag in a dish that large.
 
 ## How the veins form
 Nothing plans a route. A speck has three short feelers, which sense trail, salt and the smell of
@@ -43,9 +76,11 @@ with grains that touch only at their corners.
 - Trail starts only under specks, and smell only under flakes. Then they seep, and what seeps in a
   pen doesn't depend on what's outside it. A flake is only eaten by a speck that's on it.
 - So a pen with no mold gets none, and one with no oats or smell gets no smell.
-- Only a wipe or a new start removes salt, and only `w` and `r` ask for those. When the dish grows,
-  a pen that the rim closed is still sealed. Neither growth nor any key but `r` adds or moves a
-  speck, trail or smell.
+- Only a wipe or starting over removes salt, and only `w` and `r` ask for those. When the dish
+  grows, a pen that the rim closed is still sealed. Neither growth nor any key but `g` and `r` adds
+  or moves a speck, trail or smell.
+- On a layout with starts, `g` and opening leave no mold anywhere else. So a pen with no start has
+  none, and time brings it none.
 - Any salt that a larger window adds is in straight lines, one square thick, that go out from salt
   on the old rim. That only the ends of walls get a line, and just one each, is only tested.
 - A line that's drawn has salt on every square that the cursor went over.
@@ -64,9 +99,21 @@ chooses the strongest lure that its feelers report. The random numbers are share
 dish, and whether a speck may split also depends on how many its pen and the dish have.
 
 **The dish changes only by time or touch.** A tick is two steps of the dish and nothing else, and
-changes nothing while it's paused. An action other than starting over changes only the squares that
-it's aimed at. Resizing changes no square that was already there. The cursor stays in the dish.
-A key that scrolls the help changes nothing else. Which keys do that, and when, is only tested.
+changes nothing while it's paused. An action other than growing again or starting over changes only
+the squares that it's aimed at. Resizing changes no square that was already there. The cursor stays
+in the dish. A key that scrolls the help changes nothing else. Which keys do that, and when, is only
+tested.
+
+**A layout is kept.**
+- Neither time nor `g` changes it. Growing again clears all trail and smell, makes every flake
+  whole, and keeps the cursor, the mood and the pause. How many specks it puts down is only tested.
+- A layout's text is read back as exactly that layout, and the dish that's opened from a layout has
+  exactly that one, given a window no larger. That a file's bytes reach the code that reads the
+  text is only tested.
+- `v` doesn't change the dish, the cursor or the pause, or end a line.
+- Saving writes only the layout's text, by library calls that write all of a file or none of it. It
+  only replaces the file that it's given, and starting over forgets the garden's file. That it's
+  given the one that was opened or last saved is only tested.
 
 The proofs stop at the function that takes a key, and at the garden's own methods. They don't cover
 how the terminal's events reach those, or what's drawn. That specks move at all, and that each key
@@ -87,6 +134,10 @@ The tests of routes and liveliness use fixed seeds and run for up to 100 seconds
 - A speck's heading follows trail and smell. It turns from a grain on either side, for every heading
   and mood.
 - All of the help can be read in a window of at least 14 columns and 5 rows, however it wraps.
+- The mold can't sense a start or an eaten flake. From a start, it fills a maze within a minute.
+- Text that's written by hand is read, or refused, as a plain model does it.
+- A full disk, a failing one or a power cut leaves no half of a layout and harms no other file.
+  Gardens that save at the same time get different names.
 - The keys, the picture and resizing, and that the built program answers keys promptly.
 
 Indexes and arithmetic that the compiler doesn't prove safe are checked as the program runs.
