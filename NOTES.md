@@ -1,11 +1,10 @@
 # Notes
 
 ## Open questions about the spec
-- Should a very long, thin layout grow to fill the window? One row of 30,000 squares would become
-  660,000 at 80 by 24, where a key takes 2.5 s, and one column would make it 10 s. Rule 6 comes
-  first for now: a dish keeps its size if it would gain over 100,000 more than the window shows.
-- Should a dish that a window has grown past 30,000 squares be saved anyway? For now it isn't, so a
-  file of 2,000 by 1 opens at 80 by 24, and then can't be saved.
+- Should a start's patch reach over salt into a sealed part that has no start? The ticket gives
+  specks to each open square of a patch, but rule 11 gives that part none. Rule 11 comes first for
+  now, so those squares stay empty. A patch does reach over salt into a part that has any start,
+  and over a wall that has a way around it.
 
 ## Rules that must always hold
 1. Nothing crosses an unbroken line of salt, even a diagonal one: no speck, no trail and no smell.
@@ -25,11 +24,12 @@
 7. Parts of the dish that salt keeps apart stay apart, however the window is resized.
 8. A larger window adds no salt, except one thin line from the end of each wall.
 9. Scrolling the help never moves the cursor or changes the dish.
-10. Neither time nor `g` ever changes the layout, and a saved layout opens exactly as it was, given
-    a window no larger than its dish.
+10. Neither time nor putting down mold ever changes the layout, and a saved layout opens exactly as
+    it was, given a window no larger than its dish.
 11. Once mold is put down on a layout with starts, a sealed part without one has no mold until I
     open it.
 12. Saving never harms any other file, and never leaves half of a layout.
+13. No square begins with more than three specks, however many starts are near it.
 
 ## Other rules that a user would notice
 - Salt kills the specks under it, and removes a flake or a start from the layout, as a wipe does.
@@ -47,6 +47,9 @@
 - Starting over keeps the mood, and a paused garden stays paused. Each new dish is different.
 - `g` keeps the cursor, the mood, the pause and the dish's size, and ends a line being drawn. The
   mold spreads differently each time.
+- A start's *patch* is five squares by five, with the start in its middle. `g` and opening put three
+  specks on each open square that's in any patch, even one with a flake, except as rule 11 says.
+  What a patch loses to the rim, to salt or to that rule isn't made up for elsewhere.
 - Until the next key, the screen says where `v` saved, or why it couldn't, in place of the row of
   keys. A save that fails doesn't change which file the next one replaces.
 - A file that was opened is saved by its full path, with links followed, and the screen shows that.
@@ -63,6 +66,7 @@
     starts from the run's first square, going right along the bottom and then up. From the corner
     it goes down.
   - All other new ground is open, even where that leaves it sealed off from the mold.
+- A dish keeps its size if it would gain over 100,000 squares more than the window shows.
 - A smaller window shows the part around the cursor, until `r` fits a new dish to it.
 - While the help is open and doesn't all fit, the up and down arrows, `k` and `j` scroll it and do
   nothing else. It opens at its top each time. Every other key closes it and does its usual job, as
