@@ -146,7 +146,7 @@ fn App.open_squares(self) -> List<Spot> {
     .filter(square => @dish.ground.is_open(square))
 }
 
-test "growing again keeps the layout, and puts three specks on each start or else everywhere" (
+test "growing again keeps the layout, and puts specks around the starts or else everywhere" (
   actions: List<Action>,
 ) {
   var app = after(actions)
@@ -156,7 +156,13 @@ test "growing again keeps the layout, and puts three specks on each start or els
   expect app.dish.layout() == before
 
   starts = app.open_squares().filter(square => before.at(square) is :start)
-  seeded = if starts.is_empty() { app.open_squares() } else { starts }
+  pens = Pens(app.dish.ground)
+  seeded = app.open_squares().filter(square => {
+    in_patch = starts.any(it => (it.x - square.x).abs() <= 2 and (it.y - square.y).abs() <= 2)
+    shares_pen = starts.any(it => pens.number_at(it) == pens.number_at(square))
+    starts.is_empty() or (in_patch and shares_pen)
+  })
+
   expect app.dish.specks.size == 3 * seeded.size
   for square in seeded {
     expect app.dish.specks.count(speck => speck.at.square() == square) == 3

@@ -7,6 +7,7 @@ import ./field { Field, Seepage }
 import ./grid { Grid, Spot }
 import ./ground { Ground }
 import ./layout { Item, Layout }
+import ./patches
 import ./speck { Speck, Temperament, strongest_trail }
 
 // While the dish is short of specks, each tries to split about this often. Most are in a vein, and
@@ -213,17 +214,30 @@ spec fn Dish.is_start(self, square: Spot) -> Bool {
   @marks.has(square) and @marks.at(square) is :start
 }
 
-// Returns whether all specks and trail are on the starts, if there are any starts.
-pub spec fn Dish.has_mold_only_on_starts(self) -> Bool {
-  every start: Spot, squares: Set<Spot> {
-    if @is_start(start) and (every square in squares { not @is_start(square) }) {
-      @has_no_mold(squares)
-    }
+// Returns whether every speck is in a start's patch and a pen with no start has no mold, if there
+// are any starts.
+pub spec fn Dish.has_mold_only_by_starts(self) -> Bool {
+  if any start: Spot { @is_start(start) } {
+    (every speck in @specks {
+      any start: Spot { @is_start(start) and speck.at.square().is_within(2, start) }
+    })
+      and every pen: Set<Spot> {
+        if @ground.is_pen(pen) and (every square in pen { not @is_start(square) }) {
+          @has_no_mold(pen)
+        }
+      }
   }
 }
 
-// Clears the mold and the smell, makes every flake whole, and puts down new specks on the starts.
-// If there are none, it puts them on every open square.
+// Returns whether each square gets specks when the mold is put down.
+fn Dish.first_squares(self) -> Grid<Bool> {
+  starts = @marks.spots_where(mark => mark is :start)
+  if not starts.is_empty() { return patches.around(starts, @ground) }
+  grid.made_by(@ground.width(), @ground.height(), square => @ground.is_open(square))
+}
+
+// Clears the mold and the smell, makes every flake whole, and puts down new specks in a patch
+// around each start. If there are no starts, it puts them on every open square.
 pub fn Dish.grow_again(edit self) {
   claim @has_layout_of(old self) and @temperament == old @temperament
   claim every squares: Set<Spot> { @trail.is_clean(squares) and @smell.is_clean(squares) }
@@ -234,7 +248,7 @@ pub fn Dish.grow_again(edit self) {
   }
 
   // So a pen with no start has no mold, and `keeps_pens_of` says that time brings it none.
-  claim @has_mold_only_on_starts()
+  claim @has_mold_only_by_starts()
 
   (width, height) = (@ground.width(), @ground.height())
   @oats = grid.made_by(width, height, square => {
@@ -244,12 +258,11 @@ pub fn Dish.grow_again(edit self) {
   @trail = Field.new(@ground)
   @smell = Field.new(@ground)
   @specks.clear()
-  has_starts = @marks.rows.any(row => row.has(:start))
+  gets_mold = @first_squares()
   for y in 0..height {
     for x in 0..width {
       square = Spot { x, y }
-      gets_mold = if has_starts { @marks.at(square) is :start } else { @ground.is_open(square) }
-      if not gets_mold { continue }
+      if not gets_mold.at(square) { continue }
       for _ in 0..specks_per_square { @specks.push(Speck.new(square, edit @rng)) }
     }
   }

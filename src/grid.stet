@@ -39,6 +39,18 @@ pub fn Grid.at<T: Plain>(self, spot: Spot) -> T { @rows[spot.y][spot.x] }
 
 pub fn Grid.set<T: Plain>(edit self, spot: Spot, value: T) { @rows[spot.y][spot.x] = value }
 
+// Returns the spots whose values pass a test, in reading order.
+pub fn Grid.spots_where<T: Plain>(self, is_wanted: fn(T) -> Bool) -> List<Spot> {
+  var spots = List<Spot>()
+  for y, row in @rows {
+    for x, value in row {
+      if is_wanted(value) { spots.push(Spot { x, y }) }
+    }
+  }
+
+  spots
+}
+
 // Returns whether both have the same value at this spot, or neither has the spot.
 pub spec fn Grid.matches_at<T: Plain>(self, other: Grid<T>, spot: Spot) -> Bool {
   @has(spot) == other.has(spot) and if @has(spot) { identical(@at(spot), other.at(spot)) }

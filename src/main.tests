@@ -70,7 +70,7 @@ fn open_at_start(path: Str, text: Str) {
 
 test "a layout that's written by hand opens paused, and fills the window" {
   run_as_written()
-  (first, specks) = each(("*", "3"), (".", "2,574"))
+  (first, specks) = each(("*", "18"), (".", "2,574"))
   open_at_start("pen.txt", "{first}.#\r\n..#.o\r\n..#")
   Stdin.after(1s, "q")
   expect main() == 0

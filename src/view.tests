@@ -417,17 +417,91 @@ test "g clears the trail, and keeps the layout, the mood and the pause" {
   expect player.line(22).contains("PAUSED  2,448 specks, {flakes}, restless")
 }
 
-test "g puts the mold on the start, or everywhere once that's salted" {
+// Returns the squares from one corner to the other.
+fn block(first: (Int, Int), last: (Int, Int)) -> Set<Spot> {
+  var squares = Set<Spot>()
+  for y in first.1..=last.1 {
+    for x in first.0..=last.0 { squares.add(Spot { x, y }) }
+  }
+
+  squares
+}
+
+// Checks that there are none anywhere else, too.
+fn Player.expect_three_specks_on(self, squares: Set<Spot>) {
+  var counts = Map<Spot, Int>()
+  for speck in @app.dish.specks { counts.increment(speck.at.square()) }
+  expect counts == Map.of(squares.keys(), square => (square, 3))
+}
+
+test "g puts the mold around the start, or everywhere once that's salted" {
   var player = Player.with_maze()
   player.press_at(4, 5, "i")
   player.press_at(8, 0, "i")
   expect player.look().text().count("**") == 1 and player.line(22).contains("2,448 specks")
   player.press("g")
-  expect player.app.dish.specks.map(speck => speck.at.square())
-    == List.filled(3, Spot { x: 4, y: 5 })
+  player.expect_three_specks_on(block((2, 3), (6, 7)))
   player.press_at(4, 5, "sg")
   expect player.line(22).contains("2,445 specks")
   expect Set.of(player.app.dish.specks.map(speck => speck.at.square())).size == 815
+}
+
+test "a start adds no mold until g, and then its patch fills the dish within a minute" {
+  set_time_limit(240s)
+  var player = Player.paused()
+  player.press_at(20, 11, "i")
+  expect player.line(22).contains("2,640 specks")
+  player.press("gl")
+  expect player.line(22).contains("75 specks")
+  player.expect_three_specks_on(block((18, 9), (22, 13)))
+  expect player.app.dish.trail.levels.rows.all(row => row.all(level => level == 0))
+  expect player.look().text().count("**") == 1 and player.line(11).find_bytes("**") == 40
+
+  player.press(" ")
+  for _ in 0..60 * 20 {
+    if player.app.dish.specks.size < 2640 { player.app.tick() }
+  }
+
+  expect player.line(22).contains("2,640 specks")
+}
+
+test "a patch is cut off at the rim" {
+  (x, y, specks, squares) =
+    each((0, 0, 27, block((0, 0), (2, 2))), (39, 10, 45, block((37, 8), (39, 12))))
+
+  var player = Player.paused()
+  player.press_at(x, y, "ig")
+  expect player.line(22).contains("PAUSED  {specks} specks")
+  player.expect_three_specks_on(squares)
+}
+
+test "a square that's in two patches gets its specks once, however often g is pressed" {
+  var player = Player.paused()
+  starts = [(10, 10), (12, 11)]
+  for (x, y) in starts { player.press_at(x, y, "i") }
+  for _ in 0..2 {
+    player.press("g")
+    expect player.line(22).contains("114 specks")
+    player.expect_three_specks_on(block((8, 8), (12, 12)).union(block((10, 9), (14, 13))))
+  }
+
+  for (x, y) in starts { player.press_at(x, y, "w") }
+  player.press("g")
+  expect player.line(22).contains("2,640 specks")
+}
+
+test "a patch covers a flake but not salt, and isn't saved" {
+  (flake, grain) = (Spot { x: 21, y: 11 }, Spot { x: 18, y: 9 })
+  var player = Player.paused()
+  player.press_at(20, 11, "i")
+  player.press_at(flake.x, flake.y, "o")
+  player.press_at(grain.x, grain.y, "sv")
+  before = io.read_text("garden-1.txt")
+  io.remove("garden-1.txt")
+  player.press("gv")
+  expect player.line(22).contains("72 specks") and player.app.dish.oats.at(flake) == 120_000
+  player.expect_three_specks_on(block((18, 9), (22, 13)).difference(Set.of([grain])))
+  expect io.read_text("garden-1.txt") == before and before.count("*") == 1
 }
 
 test "g ends a line, and keeps the cursor and the whole dish in a smaller window" {
@@ -518,6 +592,42 @@ test "a saved maze opens whole in a smaller window, and r goes on to the scatter
   expect player.app.arrangement is :scatter
 }
 
+test "the maze in README.md opens paused, with a patch inside its walls" {
+  maze = """
+    ########################
+    #.......#..............#
+    #..*....#..............#
+    #.......#..............#
+    #..o....#..............#
+    #.......#.......#......#
+    #...............#......#
+    #...............#......#
+    #...............#...o..#
+    #...............#......#
+    ########################
+    """
+
+  io.save("maze.txt", maze)
+  var player = Player.opening("maze.txt")
+  expect player.line(22).contains("PAUSED  60 specks")
+  player.expect_three_specks_on(block((1, 1), (5, 4)))
+}
+
+test "a patch reaches over a wall, unless the far side is sealed off with no start" {
+  (text, squares) = each(
+    ("*#....\n.#....", block((0, 0), (0, 1))),
+    ("*#....\n#.....", block((0, 0), (0, 0))),
+    ("*#....\n......", block((0, 0), (2, 1)).difference(block((1, 0), (1, 0)))),
+    ("*#...*\n.#....", block((0, 0), (0, 1)).union(block((2, 0), (5, 1)))),
+  )
+
+  io.save("wall.txt", text)
+  var player = Player.opening("wall.txt", (12, 4))
+  player.expect_three_specks_on(squares)
+  player.press("g")
+  player.expect_three_specks_on(squares)
+}
+
 test "a sealed part with no start stays dark, and its flake stays whole" {
   set_time_limit(120s)
   io.save("pen.txt", "*.#\r\n..#.o\r\n..#")
@@ -540,7 +650,7 @@ test "a save fails while the folder is gone, and uses the same name once it's ba
   player.press(" v")
   player.wait(5)
   expect player.line(23) == "Couldn't save mazes/one.txt: no such file or folder"
-  expect player.app.dish.specks.size > 3
+  expect player.app.dish.specks.size > 27  // It began with that many.
 
   io.make_folders("mazes")
   player.press("v")
