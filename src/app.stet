@@ -70,7 +70,7 @@ pub fn App.opened(room: Room, items: Layout, file: Path, seed: Int) -> App {
     result.dish.has_layout(items)
   }
 
-  claim result.dish.has_mold_only_by_starts()
+  claim result.dish.has_new_mold()
 
   var seeds = random.new(seed)
   var dish = Dish.from_layout(items, seeds.below(Int.max_value()))
@@ -171,7 +171,7 @@ pub fn App.apply(edit self, action: Action) {
 
   claim if action is :grow_again {
     @dish.has_layout_of(old @dish)
-      and @dish.has_mold_only_by_starts()
+      and @dish.has_new_mold()
       and @dish.temperament == old @dish.temperament
       and identical(self, App { ..old self, dish: @dish, is_drawing_line: false })
   }

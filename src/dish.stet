@@ -214,9 +214,13 @@ spec fn Dish.is_start(self, square: Spot) -> Bool {
   @marks.has(square) and @marks.at(square) is :start
 }
 
+spec fn count_on(square: Spot, specks: [Speck]) -> Int {
+  specks.count(speck => speck.at.square() == square)
+}
+
 // Returns whether every speck is in a start's patch and a pen with no start has no mold, if there
 // are any starts.
-pub spec fn Dish.has_mold_only_by_starts(self) -> Bool {
+spec fn Dish.has_mold_only_by_starts(self) -> Bool {
   if any start: Spot { @is_start(start) } {
     (every speck in @specks {
       any start: Spot { @is_start(start) and speck.at.square().is_within(2, start) }
@@ -229,8 +233,37 @@ pub spec fn Dish.has_mold_only_by_starts(self) -> Bool {
   }
 }
 
+// This is what holds once the mold has been put down, and before any time has passed.
+pub spec fn Dish.has_new_mold(self) -> Bool {
+  @has_mold_only_by_starts()
+    and (every squares: Set<Spot> { @trail.is_clean(squares) })
+    and every square: Spot {
+      count_on(square, @specks) <= 3 and if @is_start(square) { count_on(square, @specks) == 3 }
+    }
+}
+
 // Returns whether each square gets specks when the mold is put down.
 fn Dish.first_squares(self) -> Grid<Bool> {
+  claim every square: Spot {
+    if result.has(square) and result.at(square) { @ground.is_open(square) }
+  }
+
+  claim every start: Spot {
+    if @is_start(start) { result.has(start) and result.at(start) }
+  }
+
+  claim every first: Spot, square: Spot {
+    if @is_start(first) and result.has(square) and result.at(square) {
+      any start: Spot { @is_start(start) and square.is_within(2, start) }
+    }
+  }
+
+  claim every first: Spot, square: Spot, pen: Set<Spot> {
+    if @is_start(first) and @ground.is_pen(pen) and pen.has(square) and result.at(square) {
+      any start in pen { @is_start(start) }
+    }
+  }
+
   starts = @marks.spots_where(mark => mark is :start)
   if not starts.is_empty() { return patches.around(starts, @ground) }
   grid.made_by(@ground.width(), @ground.height(), square => @ground.is_open(square))
@@ -248,7 +281,7 @@ pub fn Dish.grow_again(edit self) {
   }
 
   // So a pen with no start has no mold, and `keeps_pens_of` says that time brings it none.
-  claim @has_mold_only_by_starts()
+  claim @has_new_mold()
 
   (width, height) = (@ground.width(), @ground.height())
   @oats = grid.made_by(width, height, square => {
@@ -257,18 +290,43 @@ pub fn Dish.grow_again(edit self) {
 
   @trail = Field.new(@ground)
   @smell = Field.new(@ground)
-  @specks.clear()
-  gets_mold = @first_squares()
-  for y in 0..height {
-    for x in 0..width {
+  @specks = new_specks(@first_squares(), edit @rng)
+}
+
+fn new_specks(gets_mold: Grid<Bool>, edit rng: Rng) -> List<Speck> {
+  claim every speck in result {
+    gets_mold.has(speck.at.square()) and gets_mold.at(speck.at.square())
+  }
+
+  claim every square: Spot {
+    count_on(square, result) == if gets_mold.has(square) and gets_mold.at(square) { 3 } else { 0 }
+  }
+
+  var specks = List<Speck>()
+  for y in 0..gets_mold.height() {
+    invariant is_sown_up_to(Spot { x: 0, y }, gets_mold, specks)
+
+    for x in 0..gets_mold.width {
+      invariant is_sown_up_to(Spot { x, y }, gets_mold, specks)
+
       square = Spot { x, y }
       if not gets_mold.at(square) { continue }
-      for _ in 0..specks_per_square { @specks.push(Speck.new(square, edit @rng)) }
+      spec before = specks
+      for done in 0..specks_per_square {
+        invariant every other: Spot {
+          count_on(other, specks)
+            == count_on(other, before) + if other == square { done } else { 0 }
+        }
+
+        specks.push(Speck.new(square, edit rng))
+      }
     }
   }
 
   // Specks move in this order, which shouldn't favor any direction.
-  @rng.shuffle(edit @specks)
+  rng.shuffle(edit specks)
+  prove every speck in specks { count_on(speck.at.square(), specks) > 0 }
+  specks
 }
 
 // Returns whether every speck in `before` is still there, on the same side of the pen's line, and

@@ -41,6 +41,8 @@ pub fn Grid.set<T: Plain>(edit self, spot: Spot, value: T) { @rows[spot.y][spot.
 
 // Returns the spots whose values pass a test, in reading order.
 pub fn Grid.spots_where<T: Plain>(self, is_wanted: fn(T) -> Bool) -> List<Spot> {
+  claim every spot: Spot { result.has(spot) == (@has(spot) and is_wanted(@at(spot))) }
+
   var spots = List<Spot>()
   for y, row in @rows {
     for x, value in row {
