@@ -304,8 +304,6 @@ fn new_specks(gets_mold: Grid<Bool>, edit rng: Rng) -> List<Speck> {
 
   var specks = List<Speck>()
   for y in 0..gets_mold.height() {
-    invariant is_sown_up_to(Spot { x: 0, y }, gets_mold, specks)
-
     for x in 0..gets_mold.width {
       invariant is_sown_up_to(Spot { x, y }, gets_mold, specks)
 
