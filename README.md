@@ -12,7 +12,7 @@ and the veins link them. Pour salt `::` across a vein and the mold feels for a w
 | arrows, or `h` `j` `k` `l` | Move the cursor. With Shift, move five squares |
 | `y` `u` `b` `n` | Move diagonally. The number pad moves in all eight directions too |
 | `o` | Drop an oat flake |
-| `i` | Mark a start, where `g` puts the mold |
+| `i` | Mark a start, around which `g` puts the mold |
 | `s` | Pour salt on one square |
 | `d` | Start or end a line of salt, which follows the cursor |
 | `w` | Wipe a patch clean |
@@ -33,7 +33,12 @@ moving, so over a slow connection keys wait behind the picture, and a smaller wi
 ## Keeping a layout
 A *layout* is the dish's size and what was put on each square: salt, a flake or a start `**`. A
 flake stays in it once it's eaten, and shows as a faint `..`. `g` clears the mold, makes every flake
-whole, and puts three specks on each start, or on every open square if there are no starts.
+whole, and puts three specks on each open square of each start's *patch*, which is five squares by
+five with the start in its middle. If there are no starts, it puts three on every open square.
+Opening a layout does the same.
+
+A patch is cut off at the rim, and a square that's in several gets its three specks just once. A
+patch can reach over a wall, but it puts nothing in a sealed part that has no start of its own.
 
 `v` saves the layout over the file that was opened or last saved. If there's none, or after `r`, it
 takes the first unused name of garden-1.txt, garden-2.txt and so on, in the current folder.
@@ -79,8 +84,8 @@ with grains that touch only at their corners.
 - Only a wipe or starting over removes salt, and only `w` and `r` ask for those. When the dish
   grows, a pen that the rim closed is still sealed. Neither growth nor any key but `g` and `r` adds
   or moves a speck, trail or smell.
-- On a layout with starts, `g` and opening leave no mold anywhere else. So a pen with no start has
-  none, and time brings it none.
+- On a layout with starts, `g` and opening leave no mold outside the patches, and none in a pen with
+  no start, even if a patch reaches into it. Time brings that pen none either.
 - Any salt that a larger window adds is in straight lines, one square thick, that go out from salt
   on the old rim. That only the ends of walls get a line, and just one each, is only tested.
 - A line that's drawn has salt on every square that the cursor went over.
@@ -106,7 +111,9 @@ tested.
 
 **A layout is kept.**
 - Neither time nor `g` changes it. Growing again clears all trail and smell, makes every flake
-  whole, and keeps the cursor, the mood and the pause. How many specks it puts down is only tested.
+  whole, and keeps the cursor, the mood and the pause.
+- After `g` or opening, no square has more than three specks, and each start has three. That the
+  rest of a patch gets its specks, or the whole dish if there are no starts, is only tested.
 - A layout's text is read back as exactly that layout, and the dish that's opened from a layout has
   exactly that one, given a window no larger. That a file's bytes reach the code that reads the
   text is only tested.
