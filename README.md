@@ -72,59 +72,59 @@ with food at both ends outgrows one that leads nowhere. Now and then a speck ign
 roams, which is how new flakes and detours are found. src/speck.stet has these rules.
 
 ## What's proved
-These hold for every call that returns. A *pen* is any area that salt and the rim seal off, even
-with grains that touch only at their corners.
+The proofs don't rule out a crash or a hang. A *pen* is any area that salt and the rim seal off,
+even with grains that touch only at their corners.
 
 **Nothing crosses a line of salt.**
 - A speck is never on salt. As time passes, every speck stays on its side of every line, and a new
   one is only born on a side that has mold.
 - Trail starts only under specks, and smell only under flakes. Then they seep, and what seeps in a
   pen doesn't depend on what's outside it. A flake is only eaten by a speck that's on it.
-- So a pen with no mold gets none, and one with no oats or smell gets no smell.
+- So time brings no mold to a pen that has none, and no smell to one with no oats or smell.
 - Only a wipe or starting over removes salt, and only `w` and `r` ask for those. When the dish
   grows, a pen that the rim closed is still sealed. Neither growth nor any key but `g` and `r` adds
   or moves a speck, trail or smell.
 - On a layout with starts, `g` and opening leave no mold outside the patches, and none in a pen with
-  no start, even if a patch reaches into it. Time brings that pen none either.
+  no start. But a patch does reach over a line, if the far side has a start anywhere in it.
 - Any salt that a larger window adds is in straight lines, one square thick, that go out from salt
   on the old rim. That only the ends of walls get a line, and just one each, is only tested.
 - A line that's drawn has salt on every square that the cursor went over.
 
 **Salt repels.** A feeler reports salt that's under its middle or its tip, and never reports it if
-there's none within two squares. With salt on just one side, the speck's heading turns the other
-way by at least a sixteenth of a turn, whatever the trail, the smell and chance. With salt ahead, it
-turns aside as far. No speck moves without first steering by the dish's salt. A bump or a meal can
-then face it any way. That headings point where they should on the screen, and that the mold keeps
-back from a line, is only tested.
+there's none within two squares. If just one of the two side feelers reports salt, the speck turns
+the other way by at least a sixteenth of a turn, whatever the trail, the smell and chance. If the
+one ahead does, it turns aside as far. Every speck steers like this before it moves, though bumping
+into something or reaching a flake can then turn it any way. That left and right match the screen,
+and that the mold keeps back from a line, is only tested.
 
-**A speck acts only on what's near it.** Given the same random numbers, it steers the same way
-whatever the salt, trail and smell are more than two squares off, and whatever trail and smell lie
-across a line. Its move depends only on the squares and cells next to it. With no salt about, it
-chooses the strongest lure that its feelers report. The random numbers are shared by the whole
-dish, and whether a speck may split also depends on how many its pen and the dish have.
+**A speck acts only on what's near it.** Its steering ignores salt, trail and smell that are more
+than two squares off, and any trail and smell across a line. Its move depends only on the salt, rim
+and specks right next to it. If it feels no salt, it picks the feeler that reports the most trail
+and smell. That its feelers report the dish's real trail and smell, and that it then turns that way,
+is only tested. Two things aren't local: the whole dish shares its random numbers, and whether a
+speck may split depends on how many its pen and the dish have.
 
-**The dish changes only by time or touch.** A tick is two steps of the dish and nothing else, and
-changes nothing while it's paused. An action other than growing again or starting over changes only
-the squares that it's aimed at. Resizing changes no square that was already there. The cursor stays
-in the dish. A key that scrolls the help changes nothing else. Which keys do that, and when, is only
-tested.
+**The dish changes only by time or touch.** Time changes nothing while it's paused, and otherwise
+keeps to the rules above. Apart from `g` and `r`, a key's action changes only the squares that it's
+aimed at. Resizing changes no square that was already there. The cursor stays in the dish. A key
+that scrolls the help changes nothing else. Which keys do that, and when, is only tested.
 
 **A layout is kept.**
 - Neither time nor `g` changes it. Growing again clears all trail and smell, makes every flake
   whole, and keeps the cursor, the mood and the pause.
 - After `g` or opening, no square has more than three specks, and each start has three. That the
   rest of a patch gets its specks, or the whole dish if there are no starts, is only tested.
-- A layout's text is read back as exactly that layout, and the dish that's opened from a layout has
-  exactly that one, given a window no larger. That a file's bytes reach the code that reads the
-  text is only tested.
+- The text that `v` writes opens as exactly the same layout, in a window no larger than its dish.
+  Fetching that text from the file is only tested.
 - `v` doesn't change the dish, the cursor or the pause, or end a line.
-- Saving writes only the layout's text, by library calls that write all of a file or none of it. It
-  only replaces the file that it's given, and starting over forgets the garden's file. That it's
-  given the one that was opened or last saved is only tested.
+- Saving writes only a layout's text, by library calls that write all of a file or none of it. It
+  replaces a file only under the name that it's given, and `r` forgets that name. That `v` gives it
+  this dish's layout, and the name that was opened or last saved, is only tested.
+- Nothing checks that the name still leads to the same file. If another file or a link has taken
+  that name since, `v` can overwrite that file, or the one that the link leads to, with no warning.
 
-The proofs stop at the function that takes a key, and at the garden's own methods. They don't cover
-how the terminal's events reach those, or what's drawn. That specks move at all, and that each key
-does its job, is only tested.
+The proofs don't cover how keys, time and resizing arrive from the terminal, or what's drawn. That
+specks move at all, and that each key does its job, is only tested.
 
 ## What's only tested
 The tests of routes and liveliness use fixed seeds and run for up to 100 seconds of the dish's time.
