@@ -47,3 +47,48 @@ All of it was with the built program at 80 by 24, unless it says otherwise.
   This goes with the open question in NOTES.md.
 - **Is the settled limit for thin dishes low enough?** With no resizing, keys took 0.3 to 0.5 s in a
   layout of 4,800 by 1, against about 0.1 s in one of 200 by 150.
+
+## 2027-01-07, a second look, at 8d68ffc
+The code hasn't changed since the review above, so its bugs and questions are still open.
+
+### What I tried
+It was with the built program at 80 by 24, but for the long runs and the counts of specks and trail.
+Those used a caller that isn't committed.
+- Routes, in each mood: cuts with the gap near or far, thick and diagonal walls, a cup, flakes on
+  the rim, and flakes from 5 to 60 squares apart.
+- Liveliness: close pairs and triangles of flakes, funnels, combs, scattered grains, a heap that's
+  sealed in, and an hour of the dish's time. None washed out or shrank to a dot. In eight minutes of
+  real time, memory didn't grow.
+- 240 random sessions of drawing, resizing and saving, in small windows and four kinds of terminal.
+  The screen and the saved file always matched a separate model, walls that run on included.
+- Files and folders with no permission, modes and owners, hard links, a limit on a file's size,
+  names that aren't UTF-8, links that change in use, and 20,000 names in use. Nothing was lost.
+- Other terminals' key codes, Ctrl and Alt, a paste, signals, a terminal that stalls or closes, and
+  a resize while suspended. Keys took under 0.3 s in windows of up to 640 by 180.
+
+### Bugs, worst first
+1. **A cut artery often isn't rebuilt through a gap of four squares, if the gap is far from it.**
+   - Input: open a file of 18 lines of `.`, and then `..........o..................o`. Press `m` for
+     restless, and resume. After 20 s, type `JJdKKKkkd`. That draws a wall from (20, 21) to (20, 4),
+     and leaves the top four rows open.
+   - Right: an artery forms through the gap, and veins that lead nowhere fade (rule 4). The rule
+     excuses only a gap of one square, and README.md says that four is wide enough.
+   - Seen: a thin vein through the gap comes and goes, while the thickest ones can be loops from a
+     flake back to itself. That lasts until a flake is eaten, about a minute later. In four runs,
+     even a faint vein joined the flakes on the screen only a sixth of the time.
+   - By the tests' own measure, which is a trail of over 900 averaged over 10 s, the flakes were
+     always linked before the cut. After it, they were linked at some point in 0 of 10 restless
+     runs, 1 of 10 curious ones and 5 of 10 calm ones. With the flakes on row 11, it was 12 of 12.
+2. **A few keys don't close the help.** This one is small.
+   - Input: press `?`, and then Ctrl with an arrow, Ctrl-A, or the number pad's 5 with Num Lock off
+     (`ESC [ E`). It's the same at 80 by 12.
+   - Right: the help closes. NOTES.md says that every key does that, unless it scrolls the help.
+   - Seen: it stays open. That 5 doesn't clear "Saved to …" either.
+
+### For the owner to decide
+- **Should scattered salt keep the mold away?** It draws the mold in, though SPEC.md says that salt
+  always repels. In a bare dish, put a grain on every third square of every third row of the right
+  half. In the second minute, 19% to 34% of that half was lit, against 11% to 14% of the clean half,
+  and it was the brighter half in all of nine runs. With 20 grains at random, that half held 55% to
+  69% of the specks, in 15 runs. Rule 2 asks only that each speck turns from salt that it feels, so
+  I haven't called this a bug.
