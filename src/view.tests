@@ -1,3 +1,4 @@
+import file_details
 import system { FakeDisk }
 import extra/tui { Frame }
 import ./grid { Spot }
@@ -592,22 +593,22 @@ test "a saved maze opens whole in a smaller window, and r goes on to the scatter
   expect player.app.arrangement is :scatter
 }
 
-test "the maze in README.md opens paused, with a patch inside its walls" {
-  maze = """
-    ########################
-    #.......#..............#
-    #..*....#..............#
-    #.......#..............#
-    #..o....#..............#
-    #.......#.......#......#
-    #...............#......#
-    #...............#......#
-    #...............#...o..#
-    #...............#......#
-    ########################
-    """
+const readme_maze = """
+  ########################
+  #.......#..............#
+  #..*....#..............#
+  #.......#..............#
+  #..o....#..............#
+  #.......#.......#......#
+  #...............#......#
+  #...............#......#
+  #...............#...o..#
+  #...............#......#
+  ########################
+  """
 
-  io.save("maze.txt", maze)
+test "the maze in README.md opens paused, with a patch inside its walls" {
+  io.save("maze.txt", readme_maze)
   var player = Player.opening("maze.txt")
   expect player.line(22).contains("PAUSED  60 specks")
   player.expect_three_specks_on(block((1, 1), (5, 4)))
@@ -655,4 +656,62 @@ test "a save fails while the folder is gone, and uses the same name once it's ba
   io.make_folders("mazes")
   player.press("v")
   expect player.line(23) == "Saved to mazes/one.txt" and io.read("mazes/one.txt").size == 902
+}
+
+fn Player.notice(edit self) -> Text {
+  lines = @look().text().lines().map(line => Text(line))
+  status = lines.find_where(line => line.contains("specks")) else panic("there's no status")
+  lines[status + 1..].join(" ")
+}
+
+test "v leaves alone another garden's file that has taken its name, and keeps to the new one" {
+  var first = Player.paused(), second = Player.paused()
+  first.press("v")
+  io.rename("garden-1.txt", "mine.txt")
+  second.press("rrrv")
+  (mine, maze) = (io.read("mine.txt"), io.read("garden-1.txt"))
+
+  first.press("ov")
+  expect io.read("mine.txt") == mine and io.read("garden-1.txt") == maze
+  expect first.notice() == "Saved to ./garden-2.txt. Left ./garden-1.txt alone, as it has changed"
+  expect io.read_text("garden-2.txt").count("o") == 1
+
+  first.press("sv")
+  expect first.notice() == "Saved to ./garden-2.txt" and io.list_names(".").size == 3
+  expect io.read_text("garden-2.txt").count("#") == 1
+}
+
+test "v replaces the opened file or puts it back, until an editor changes it" {
+  io.save("maze.txt", readme_maze)
+  var player = Player.opening("maze.txt")
+  for keys in ["v", "ov"] {
+    player.press(keys)
+    expect player.notice() == "Saved to maze.txt" and io.list_names(".") == ["maze.txt"]
+  }
+
+  saved = io.read_text("maze.txt")
+  expect saved.count("o") == 3
+  io.remove("maze.txt")
+  player.press("v")
+  expect io.read_text("maze.txt") == saved
+
+  edited = saved.replace("*.", "*#")
+  io.save("maze.txt", edited)
+  player.press("v")
+  expect io.read_text("maze.txt") == edited and io.read_text("garden-1.txt") == saved
+}
+
+test "v leaves alone a link that has taken its file's name, and whatever that leads to" {
+  io.save("maze.txt", readme_maze)
+  var player = Player.opening("maze.txt")
+  io.remove("maze.txt")
+  file_details.make_symlink("diary", "maze.txt")
+  diary: Str? = each("Dear diary", readme_maze, none)
+  if diary is some(text) { io.save("diary", text) }
+  names = io.list_names(".")
+
+  player.press("v")
+  expect io.list_names(".") == (names + ["garden-1.txt"]).sorted()
+  expect file_details.link_target("maze.txt") == "diary".bytes
+  if diary is some(text) { expect io.read_text("diary") == text }
 }
