@@ -28,7 +28,8 @@
     it was, given a window no larger than its dish.
 11. Once mold is put down on a layout with starts, a sealed part without one has no mold until I
     open it.
-12. Saving never harms any other file, and never leaves half of a layout.
+12. Saving never destroys anything that this garden didn't read or write itself, and never leaves
+    half of a layout.
 13. No square begins with more than three specks, however many starts are near it.
 
 ## Other rules that a user would notice
@@ -52,7 +53,10 @@
   What a patch loses to the rim, to salt or to that rule isn't made up for elsewhere.
 - Until the next key, the screen says where `v` saved, or why it couldn't, in place of the row of
   keys. A save that fails doesn't change which file the next one replaces.
-- A file that was opened is saved by its full path, with links followed, and the screen shows that.
+- `v` leaves alone a file that it may not read, as it does one that has changed. One that's
+  unchanged but may not be written is a save that fails.
+- A file that was opened is saved by its full path, with links followed as they were when it was
+  opened, and the screen shows that.
 - An opened layout grows to fill the window before the mold is put down. The cursor begins in the
   middle of that dish, and `r` goes on to the scattered oats.
 - In a file, empty lines at the end are rows too. A space, a byte-order mark and a CR with no LF

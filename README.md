@@ -40,8 +40,15 @@ Opening a layout does the same.
 A patch is cut off at the rim, and a square that's in several gets its three specks just once. A
 patch can reach over a wall, but it puts nothing in a sealed part that has no start of its own.
 
-`v` saves the layout over the file that was opened or last saved. If there's none, or after `r`, it
-takes the first unused name of garden-1.txt, garden-2.txt and so on, in the current folder.
+`v` saves the layout to the file that was opened or last saved. If there's none, or after `r`, or if
+the layout came from a pipe, it takes the first unused name of garden-1.txt, garden-2.txt and so on,
+in the current folder.
+
+It replaces a file only if the name is still an ordinary file, and not a link, with exactly the bytes
+that this garden last read or wrote there. If the name is free again, it saves there. Otherwise it
+leaves that name alone, takes a new one for this save and later ones, and says so. Gardens take turns
+to save, but a change that another program makes at the very instant of saving can still be lost. So
+can what a program writes later to a file that it had kept open.
 
 You can also write one by hand, with `.` for nothing, `#` for salt, `o` for a flake and `*` for a
 start. Short lines are filled with `.`. Put this in maze.txt, run `tmp/main maze.txt`, and press
@@ -118,10 +125,9 @@ that scrolls the help changes nothing else. Which keys do that, and when, is onl
   Fetching that text from the file is only tested.
 - `v` doesn't change the dish, the cursor or the pause, or end a line.
 - Saving writes only a layout's text, by library calls that write all of a file or none of it. It
-  replaces a file only under the name that it's given, and `r` forgets that name. That `v` gives it
-  this dish's layout, and the name that was opened or last saved, is only tested.
-- Nothing checks that the name still leads to the same file. If another file or a link has taken
-  that name since, `v` can overwrite that file, or the one that the link leads to, with no warning.
+  replaces a file only under the name that it's given, and only once a check has found that file
+  unchanged. `r` forgets that name. That the check is right, and that `v` gives it this dish's
+  layout and the file that was opened or last saved, is only tested.
 
 The proofs don't cover how keys, time and resizing arrive from the terminal, or what's drawn. That
 specks move at all, and that each key does its job, is only tested.
@@ -145,6 +151,8 @@ The tests of routes and liveliness use fixed seeds and run for up to 100 seconds
 - Text that's written by hand is read, or refused, as a plain model does it.
 - A full disk, a failing one or a power cut leaves no half of a layout and harms no other file.
   Gardens that save at the same time get different names.
+- `v` spares whatever has taken its file's name, in random sessions of two gardens among edits,
+  copies, links, folders and pipes.
 - The keys, the picture and resizing, and that the built program answers keys promptly.
 
 Indexes and arithmetic that the compiler doesn't prove safe are checked as the program runs.

@@ -4,6 +4,7 @@ import ./arrangement { Arrangement }
 import ./dish { Dish }
 import ./grid { Spot }
 import ./layout { Layout }
+import ./storage { OwnFile }
 
 const steps_per_tick = 2
 
@@ -40,8 +41,8 @@ pub type App {
   pub readonly is_paused: Bool = false,
   pub readonly is_drawing_line: Bool = false,  // The cursor pours salt wherever it goes.
   pub is_showing_help: Bool = false,
-  pub file: Path? = none,    // What was opened or last saved, which the next save replaces.
-  pub notice: Text? = none,  // It's shown until the next key.
+  pub file: OwnFile? = none,  // What was opened or last saved, where the next save goes.
+  pub notice: Text? = none,   // It's shown until the next key.
   room: Room,
   seeds: Rng,
 }
@@ -65,7 +66,7 @@ pub fn App.new(room: Room, arrangement: Arrangement, seed: Int) -> App {
 }
 
 // The dish grows before the mold is put down, so that a layout with no starts has mold all over.
-pub fn App.opened(room: Room, items: Layout, file: Path, seed: Int) -> App {
+pub fn App.opened(room: Room, items: Layout, file: OwnFile?, seed: Int) -> App {
   claim if room.width <= items.width and room.height <= items.height() {
     result.dish.has_layout(items)
   }

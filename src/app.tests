@@ -184,7 +184,7 @@ test "a long, thin layout grows to fill the window, unless that would make keys 
   )
 
   items = grid.filled(given.0, given.1, layout.Item.nothing)
-  var app = App.opened(Room { width: 39, height: 21 }, items, "thin.txt", 1)
+  var app = App.opened(Room { width: 39, height: 21 }, items, none, 1)
   app.fit(Room { width: 40, height: 22 })
   expect (app.dish.ground.width(), app.dish.ground.height()) == expected
 }

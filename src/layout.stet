@@ -12,6 +12,9 @@ pub type Layout = Grid<Item>
 
 const max_squares = 30_000
 
+// No text that opens has more bytes than this, which is a line with a CR LF for each square.
+pub const longest_text = 3 * max_squares
+
 // Lines and columns are counted from 1.
 pub type Refusal = too_large | no_squares | other_character(line: Int, column: Int)
 

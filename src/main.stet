@@ -8,9 +8,9 @@ import system
 import terminal
 import extra/term_ui as ui
 import ./app { App }
-import ./layout { Layout }
+import ./layout
 import ./palette
-import ./storage
+import ./storage { Opened }
 import ./view
 
 // Grows a slime mold in the terminal, for you to feed with oats and steer with salt.
@@ -19,12 +19,6 @@ data Options {
 }
 
 Options is cli.Cli { file as "FILE" }
-
-data Opened { file: Path, items: Layout }
-
-fn open(path: Path) -> Opened {
-  Opened { items: storage.open(path), file: storage.full_path(path) }
-}
 
 // How long the program has to finish after a signal such as SIGTERM.
 const time_to_stop = 5s
@@ -55,7 +49,7 @@ fn main() -> u8 {
   options = cli.read<Options>("slime") catch e { return cli.report(e) }
   var opened: Opened? = none
   if options.file is some(file) {
-    opened = open(file.path()) catch e {
+    opened = storage.open(file.path()) catch e {
       why = match e {
         layout.Refusal(refusal) => "{file.text()}: {refusal.message()}"
         io.Error(error) => error.unquoted()

@@ -137,7 +137,7 @@ fn press(edit app: App, key: Key, mods: Mods, screen: (Int, Int)) -> Bool {
 }
 
 fn save(edit app: App) {
-  path = storage.save(app.dish.layout(), app.file) catch e {
+  saved = storage.save(app.dish.layout(), app.file) catch e {
     app.notice = match e {
       layout.Refusal(refusal) => "Couldn't save: {refusal.message()}"
       io.Error(error) => "Couldn't save {error.unquoted()}"
@@ -146,8 +146,13 @@ fn save(edit app: App) {
     return
   }
 
-  app.notice = "Saved to {path.display()}"
-  app.file = path
+  var notice = "Saved to {saved.file.path.display()}"
+  if saved.left_alone is some(name) {
+    notice.add(". Left {name.display()} alone, as it has changed")
+  }
+
+  app.notice = notice
+  app.file = saved.file
 }
 
 fn status(app: App) -> List<Run> {

@@ -545,8 +545,11 @@ test "the screen says where it saved until the next key, and saving doesn't end 
 }
 
 test "the screen says why it couldn't save, however long the file's name is" {
-  var player = Player.paused()
-  player.app.file = "./{"gone".repeat(each(1, 30))}/maze.txt"
+  folder: Path = "./{"gone".repeat(each(1, 30))}"
+  io.make_folders(folder)
+  io.save("{folder}/maze.txt", "*")
+  var player = Player.opening("{folder}/maze.txt")
+  io.remove_tree(folder)
   player.press("v")
   shown = player.look().text().words().list().join(" ")
   expect shown.contains("Couldn't save") and shown.contains("maze.txt: no such file or folder")
@@ -576,7 +579,8 @@ test "at 80 by 24 the whole footer shows, and so does the whole help" {
 
 fn Player.opening(file: Path, screen: (Int, Int) = (80, 24)) -> Player {
   var player = Player.new(screen)
-  player.app = App.opened(room_on(screen), storage.open(file), file, 1)
+  opened = storage.open(file)
+  player.app = App.opened(room_on(screen), opened.items, opened.file, 1)
   player
 }
 
@@ -650,12 +654,12 @@ test "a save fails while the folder is gone, and uses the same name once it's ba
   io.remove_tree("mazes")
   player.press(" v")
   player.wait(5)
-  expect player.line(23) == "Couldn't save mazes/one.txt: no such file or folder"
+  expect player.line(23) == "Couldn't save /here/mazes/one.txt: no such file or folder"
   expect player.app.dish.specks.size > 27  // It began with that many.
 
   io.make_folders("mazes")
   player.press("v")
-  expect player.line(23) == "Saved to mazes/one.txt" and io.read("mazes/one.txt").size == 902
+  expect player.line(23) == "Saved to /here/mazes/one.txt" and io.read("mazes/one.txt").size == 902
 }
 
 fn Player.notice(edit self) -> Text {
@@ -686,7 +690,7 @@ test "v replaces the opened file or puts it back, until an editor changes it" {
   var player = Player.opening("maze.txt")
   for keys in ["v", "ov"] {
     player.press(keys)
-    expect player.notice() == "Saved to maze.txt" and io.list_names(".") == ["maze.txt"]
+    expect player.notice() == "Saved to /here/maze.txt" and io.list_names(".") == ["maze.txt"]
   }
 
   saved = io.read_text("maze.txt")

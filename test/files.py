@@ -11,18 +11,24 @@ import struct
 import subprocess
 import tempfile
 import termios
+import threading
 import time
 
 PROGRAM = os.path.abspath(os.environ["PROGRAM"])
 
 
 @contextlib.contextmanager
-def garden(folder, name):
+def garden(folder, name, pass_fds=()):
     """Opens a file at 80 by 24. Gives a function that presses keys and waits for a text."""
     keyboard, terminal = pty.openpty()
     fcntl.ioctl(terminal, termios.TIOCSWINSZ, struct.pack("4H", 24, 80, 0, 0))
     program = subprocess.Popen(
-        [PROGRAM, name], cwd=folder, stdin=terminal, stdout=terminal, env={"TERM": "xterm"}
+        [PROGRAM, name],
+        cwd=folder,
+        stdin=terminal,
+        stdout=terminal,
+        env={"TERM": "xterm"},
+        pass_fds=pass_fds,
     )
     os.close(terminal)
 
@@ -57,7 +63,9 @@ with tempfile.TemporaryDirectory() as temporary:
             shutil.rmtree(maze.parent)
             press(b"v", b"Couldn't save")
             maze.parent.mkdir()
-            press(b"gv", b"Saved to")
+            # Only the cells that change are drawn, so the old notice has to go before the new one.
+            press(b"g", b"pause")
+            press(b"v", b"Saved to")
             assert maze.read_text() == largest and os.listdir(maze.parent) == ["maze.txt"]
 
     # A link uses up a name, even if it leads nowhere.
@@ -67,3 +75,56 @@ with tempfile.TemporaryDirectory() as temporary:
         press(b"rv", b"Saved to ./garden-3.txt")
     assert len((top / "garden-3.txt").read_bytes()) == 902
     assert maze.read_text() == largest and len(os.listdir(top)) == 4
+
+
+@contextlib.contextmanager
+def folder_with_maze():
+    with tempfile.TemporaryDirectory() as temporary:
+        maze = pathlib.Path(temporary) / "maze.txt"
+        maze.write_text(largest)
+        yield maze.parent, maze
+
+
+# An edit survives, even one in place that keeps the file's size.
+with folder_with_maze() as (top, maze), garden(top, "maze.txt") as press:
+    press(b"ov", b"Saved to")
+    edited = maze.read_text().replace(".", "#", 1)
+    maze.write_text(edited)
+    press(b"v", b"alone")
+    assert maze.read_text() == edited and sorted(os.listdir(top)) == ["garden-1.txt", "maze.txt"]
+
+# So does a link that takes the name, though the limits don't allow where it leads.
+for diary in [None, largest]:
+    for name, new_name in [("maze.txt", "garden-1.txt"), ("garden-1.txt", "garden-2.txt")]:
+        with folder_with_maze() as (top, maze):
+            maze.rename(top / name)
+            with garden(top, name) as press:
+                (top / name).unlink()
+                (top / name).symlink_to("diary")
+                if diary:
+                    (top / "diary").write_text(diary)
+                before = set(os.listdir(top))
+                press(b"ov", b"alone")
+            assert set(os.listdir(top)) == before | {new_name} and (top / name).is_symlink()
+            assert not diary or (top / "diary").read_text() == diary
+
+# A link that was opened is followed.
+with folder_with_maze() as (top, maze):
+    (top / "best.txt").symlink_to("maze.txt")
+    with garden(top, "best.txt") as press:
+        press(b"ov", b"Saved to")
+    assert maze.read_text() != largest and sorted(os.listdir(top)) == ["best.txt", "maze.txt"]
+
+# A layout from a pipe gets a new name, even if the pipe had a name that's free again.
+with folder_with_maze() as (top, maze):
+    reader, writer = os.pipe()
+    os.write(writer, b"*.o")
+    os.close(writer)
+    with garden(top, f"/dev/fd/{reader}", [reader]) as press:
+        press(b"v", b"Saved to ./garden-1.txt")
+
+    os.mkfifo(top / "pipe")
+    threading.Thread(target=(top / "pipe").write_text, args=["*.o"], daemon=True).start()
+    with garden(top, "pipe") as press:
+        (top / "pipe").unlink()
+        press(b"v", b"Saved to ./garden-2.txt")
