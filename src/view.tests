@@ -618,6 +618,23 @@ test "the maze in README.md opens paused, with a patch inside its walls" {
   player.expect_three_specks_on(block((1, 1), (5, 4)))
 }
 
+test "a patch stops at a wall, unless there's a way around it inside the patch" {
+  (by_wall, middle) = (Spot { x: 11, y: 2 }, Spot { x: 20, y: 11 })
+  (starts, salt, specks) = each(
+    (Set.of([by_wall]), block((12, 0), (12, 17)), 45),
+    (Set.of([by_wall, Spot { x: 38, y: 20 }]), block((12, 0), (12, 21)), 93),
+    (Set.of([middle]), block((21, 10), (21, 12)), 66),
+    (Set.of([middle]), block((21, 9), (21, 13)), 45),
+    (Set.of([middle]), Set.of(middle.sides()), 3),
+  )
+
+  var player = Player.paused()
+  for grain in salt { player.press_at(grain.x, grain.y, "s") }
+  for start in starts { player.press_at(start.x, start.y, "i") }
+  player.press("g")
+  expect player.line(22).contains("PAUSED  {specks} specks")
+}
+
 test "a patch reaches over a wall, unless the far side is sealed off with no start" {
   (text, squares) = each(
     ("*#....\n.#....", block((0, 0), (0, 1))),
