@@ -223,7 +223,9 @@ spec fn count_on(square: Spot, specks: [Speck]) -> Int {
 spec fn Dish.has_mold_only_by_starts(self) -> Bool {
   if any start: Spot { @is_start(start) } {
     (every speck in @specks {
-      any start: Spot { @is_start(start) and speck.at.square().is_within(2, start) }
+      any start: Spot {
+        @is_start(start) and patches.is_in_patch(speck.at.square(), start, @ground)
+      }
     })
       and every pen: Set<Spot> {
         if @ground.is_pen(pen) and (every square in pen { not @is_start(square) }) {
@@ -254,7 +256,9 @@ fn Dish.first_squares(self) -> Grid<Bool> {
 
   claim every first: Spot, square: Spot {
     if @is_start(first) and result.has(square) and result.at(square) {
-      any start: Spot { @is_start(start) and square.is_within(2, start) }
+      any start: Spot {
+        @is_start(start) and patches.is_in_patch(square, start, @ground)
+      }
     }
   }
 

@@ -6,6 +6,24 @@ import ./pens { Pens }
 // A patch goes this many squares each way from its start.
 const patch_reach = 2
 
+// Returns whether a walk from `start` has to stay on these squares, if it goes up, down, left and
+// right without stepping on salt or leaving the five by five.
+spec fn holds_walks(squares: Set<Spot>, start: Spot, ground: Ground) -> Bool {
+  squares.has(start) and every from: Spot, to: Spot {
+    is_step = (to.x - from.x).abs() + (to.y - from.y).abs() == 1
+    if squares.has(from) and is_step and ground.is_open(to) and to.is_within(2, start) {
+      squares.has(to)
+    }
+  }
+}
+
+// Returns whether such a walk reaches the square, since nothing that holds them all leaves it out.
+pub spec fn is_in_patch(square: Spot, start: Spot, ground: Ground) -> Bool {
+  square.is_within(2, start) and every squares: Set<Spot> {
+    if holds_walks(squares, start, ground) { squares.has(square) }
+  }
+}
+
 // Returns whether each square is open and in a start's patch. A patch may reach over a line of
 // salt, but a pen that has no start of its own is left out, since it has to stay free of mold.
 pub fn around(starts: [Spot], ground: Ground) -> Grid<Bool> {
@@ -16,7 +34,7 @@ pub fn around(starts: [Spot], ground: Ground) -> Grid<Bool> {
 
   claim every square: Spot {
     if result.has(square) and result.at(square) {
-      ground.is_open(square) and any start in starts { square.is_within(2, start) }
+      ground.is_open(square) and any start in starts { is_in_patch(square, start, ground) }
     }
   }
 
