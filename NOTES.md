@@ -1,10 +1,7 @@
 # Notes
 
 ## Open questions about the spec
-- Should a start's patch reach over salt into a sealed part that has no start? The ticket gives
-  specks to each open square of a patch, but rule 11 gives that part none. Rule 11 comes first for
-  now, so those squares stay empty. A patch does reach over salt into a part that has any start,
-  and over a wall that has a way around it.
+None.
 
 ## Rules that must always hold
 1. Nothing crosses an unbroken line of salt, even a diagonal one: no speck, no trail and no smell.
@@ -31,6 +28,7 @@
 12. Saving never destroys anything that this garden didn't read or write itself, and never leaves
     half of a layout.
 13. No square begins with more than three specks, however many starts are near it.
+14. A patch never reaches through salt, even if there's a longer way around.
 
 ## Other rules that a user would notice
 - Salt kills the specks under it, and removes a flake or a start from the layout, as a wipe does.
@@ -48,9 +46,7 @@
 - Starting over keeps the mood, and a paused garden stays paused. Each new dish is different.
 - `g` keeps the cursor, the mood, the pause and the dish's size, and ends a line being drawn. The
   mold spreads differently each time.
-- A start's *patch* is five squares by five, with the start in its middle. `g` and opening put three
-  specks on each open square that's in any patch, even one with a flake, except as rule 11 says.
-  What a patch loses to the rim, to salt or to that rule isn't made up for elsewhere.
+- A square in a patch gets its specks even if it has a flake.
 - Until the next key, the screen says where `v` saved, or why it couldn't, in place of the row of
   keys. A save that fails doesn't change which file the next one replaces.
 - `v` leaves alone a file that it may not read, as it does one that has changed. One that's

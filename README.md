@@ -33,12 +33,12 @@ moving, so over a slow connection keys wait behind the picture, and a smaller wi
 ## Keeping a layout
 A *layout* is the dish's size and what was put on each square: salt, a flake or a start `**`. A
 flake stays in it once it's eaten, and shows as a faint `..`. `g` clears the mold, makes every flake
-whole, and puts three specks on each open square of each start's *patch*, which is five squares by
-five with the start in its middle. If there are no starts, it puts three on every open square.
-Opening a layout does the same.
+whole, and puts three specks on each square of each start's *patch*. If there are no starts, it puts
+three on every open square. Opening a layout does the same.
 
-A patch is cut off at the rim, and a square that's in several gets its three specks just once. A
-patch can reach over a wall, but it puts nothing in a sealed part that has no start of its own.
+A patch has the squares that can be walked to from its start, by steps up, down, left and right,
+without stepping on salt or leaving the five by five around the start. What it loses to salt or the
+rim isn't made up for elsewhere, and a square that's in several gets its three specks just once.
 
 `v` saves the layout to the file that was opened or last saved. If there's none, or after `r`, or if
 the layout came from a pipe, it takes the first unused name of garden-1.txt, garden-2.txt and so on,
@@ -91,8 +91,8 @@ even with grains that touch only at their corners.
 - Only a wipe or starting over removes salt, and only `w` and `r` ask for those. When the dish
   grows, a pen that the rim closed is still sealed. Neither growth nor any key but `g` and `r` adds
   or moves a speck, trail or smell.
-- On a layout with starts, `g` and opening leave no mold outside the patches, and none in a pen with
-  no start. But a patch does reach over a line, if the far side has a start anywhere in it.
+- On a layout with starts, `g` and opening leave no mold outside the patches, so none that's
+  behind a wall from its start, and none in a pen with no start.
 - Any salt that a larger window adds is in straight lines, one square thick, that go out from salt
   on the old rim. That only the ends of walls get a line, and just one each, is only tested.
 - A line that's drawn has salt on every square that the cursor went over.

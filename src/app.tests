@@ -1,4 +1,5 @@
 import ./field
+import ./ground { Ground }
 import ./pens { Pens }
 
 const small = Room { width: 9, height: 7 }
@@ -156,12 +157,18 @@ test "growing again keeps the layout, and puts specks around the starts or else 
   expect app.dish.layout() == before
 
   starts = app.open_squares().filter(square => before.at(square) is :start)
-  pens = Pens(app.dish.ground)
-  seeded = app.open_squares().filter(square => {
-    in_patch = starts.any(it => (it.x - square.x).abs() <= 2 and (it.y - square.y).abs() <= 2)
-    shares_pen = starts.any(it => pens.number_at(it) == pens.number_at(square))
-    starts.is_empty() or (in_patch and shares_pen)
-  })
+  var seeded = if starts.is_empty() { Set.of(app.open_squares()) } else { Set<Spot>() }
+  for start in starts {
+    // A patch is the pen that its start would be in, if all that's farther off were salt.
+    fenced = Ground.with_salt(grid.made_by(small.width, small.height, it => {
+      before.at(it) is :salt or (it.x - start.x).abs() > 2 or (it.y - start.y).abs() > 2
+    }))
+
+    pens = Pens(fenced)
+    seeded.extend(app.open_squares().filter(it => {
+      fenced.is_open(it) and pens.number_at(it) == pens.number_at(start)
+    }))
+  }
 
   expect app.dish.specks.size == 3 * seeded.size
   for square in seeded {

@@ -1,7 +1,6 @@
 // The squares around the starts, where the mold is put down.
 import ./grid { Grid, Spot }
 import ./ground { Ground }
-import ./pens { Pens }
 
 // A patch goes this many squares each way from its start.
 const patch_reach = 2
@@ -24,13 +23,11 @@ pub spec fn is_in_patch(square: Spot, start: Spot, ground: Ground) -> Bool {
   }
 }
 
-// Returns whether each square is open and in a start's patch. A patch may reach over a line of
-// salt, but a pen that has no start of its own is left out, since it has to stay free of mold.
+// Returns whether each square is in a start's patch.
 pub fn around(starts: [Spot], ground: Ground) -> Grid<Bool> {
+  proved require every start in starts { ground.is_open(start) }
   claim result.width == ground.width() and result.height() == ground.height()
-  claim every start in starts {
-    if ground.is_open(start) { result.at(start) }
-  }
+  claim every start in starts { result.at(start) }
 
   claim every square: Spot {
     if result.has(square) and result.at(square) {
@@ -47,34 +44,52 @@ pub fn around(starts: [Spot], ground: Ground) -> Grid<Bool> {
   var in_patch = grid.filled(ground.width(), ground.height(), false)
   for done, start in starts {
     invariant in_patch.width == ground.width() and in_patch.height() == ground.height()
+    invariant every earlier in starts[..done] { in_patch.at(earlier) }
     invariant every square: Spot {
-      if in_patch.has(square) {
-        in_patch.at(square) == any earlier in starts[..done] { square.is_within(2, earlier) }
+      if in_patch.has(square) and in_patch.at(square) {
+        any origin in starts { patch_of(origin, ground).has(square) }
       }
     }
 
-    add_patch(edit in_patch, start)
+    mark(edit in_patch, patch_of(start, ground))
   }
 
-  pens = Pens(ground)
-  pens_with_starts = Set.of(starts.map(start => pens.number_at(start)))
-  grid.made_by(ground.width(), ground.height(), square => {
-    in_patch.at(square) and ground.is_open(square) and pens_with_starts.has(pens.number_at(square))
-  })
+  in_patch
 }
 
-fn add_patch(edit in_patch: Grid<Bool>, start: Spot) {
+fn mark(edit in_patch: Grid<Bool>, squares: [Spot]) {
   claim in_patch.width == old in_patch.width and in_patch.height() == old in_patch.height()
   claim every square: Spot {
     if in_patch.has(square) {
-      in_patch.at(square) == ((old in_patch).at(square) or square.is_within(2, start))
+      in_patch.at(square) == ((old in_patch).at(square) or squares.has(square))
     }
   }
 
-  for y in start.y - patch_reach..start.y + patch_reach + 1 {
-    for x in start.x - patch_reach..start.x + patch_reach + 1 {
-      square = Spot { x, y }
-      if in_patch.has(square) { in_patch.set(square, true) }
+  for square in squares { in_patch.set(square, true) }
+}
+
+fn patch_of(start: Spot, ground: Ground) -> List<Spot> {
+  proved require ground.is_open(start)
+  claim result.has(start)
+  claim every square in result {
+    ground.is_open(square) and is_in_patch(square, start, ground)
+  }
+
+  claim every square in result {
+    every pen: Set<Spot> {
+      if ground.is_pen(pen) and pen.has(square) { pen.has(start) }
     }
   }
+
+  var found: List<Spot> = [start], done = 0
+  while done < found.size {
+    for next in found[done].sides() {
+      is_near = max((next.x - start.x).abs(), (next.y - start.y).abs()) <= patch_reach
+      if is_near and ground.is_open(next) { found.push_unique(next) }
+    }
+
+    done += 1
+  }
+
+  found
 }

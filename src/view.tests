@@ -635,12 +635,12 @@ test "a patch stops at a wall, unless there's a way around it inside the patch" 
   expect player.line(22).contains("PAUSED  {specks} specks")
 }
 
-test "a patch reaches over a wall, unless the far side is sealed off with no start" {
+test "a patch goes around a wall but never over it, even if the far side has a start" {
   (text, squares) = each(
     ("*#....\n.#....", block((0, 0), (0, 1))),
     ("*#....\n#.....", block((0, 0), (0, 0))),
     ("*#....\n......", block((0, 0), (2, 1)).difference(block((1, 0), (1, 0)))),
-    ("*#...*\n.#....", block((0, 0), (0, 1)).union(block((2, 0), (5, 1)))),
+    ("*#...*\n.#....", block((0, 0), (0, 1)).union(block((3, 0), (5, 1)))),
   )
 
   io.save("wall.txt", text)
