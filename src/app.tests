@@ -195,3 +195,16 @@ test "a long, thin layout grows to fill the window, unless that would make keys 
   app.fit(Room { width: 40, height: 22 })
   expect (app.dish.ground.width(), app.dish.ground.height()) == expected
 }
+
+test "a long, thin dish grows no further when its window is dragged a row at a time" {
+  set_time_limit(120s)
+  items = grid.filled(30_000, 1, layout.Item.nothing)
+  var app = App.opened(Room { width: 40, height: 22 }, items, none, 1)
+  for height in 3..=22 {
+    app.fit(Room { width: 40, height })
+    expect app.dish.ground.height() <= 4
+  }
+
+  app.apply(:grow_again)
+  expect app.dish.specks.size == 360_000
+}
