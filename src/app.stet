@@ -18,6 +18,8 @@ const max_unseen_growth = 100_000
 pub data Room { width: Extent, height: Extent }
 pub type Extent = Size where it >= 1
 
+fn Room.area(self) -> Int { @width * @height }
+
 // One square's move along a row or a column, or none.
 pub type Nudge = Int where -1 <= it <= 1
 
@@ -44,6 +46,7 @@ pub type App {
   pub file: OwnFile? = none,  // What was opened or last saved, where the next save goes.
   pub notice: Text? = none,   // It's shown until the next key.
   room: Room,
+  first_area: Int,  // How many squares the dish had before it grew at all.
   seeds: Rng,
 }
   claim @dish.ground.has(@cursor)
@@ -59,10 +62,25 @@ pub type App {
     @dish.adds_nothing_to(old @dish)
   }
 
+  // However many steps it takes, a dish only grows to within one limit of the size that it began
+  // at.
+  claim every method except [apply, start_over] {
+    @first_area == old @first_area
+      and (area_of(@dish) == area_of(old @dish) or is_within_limit(@dish, @first_area, @room))
+  }
+
+spec fn area_of(dish: Dish) -> Int { dish.ground.width() * dish.ground.height() }
+
+spec fn is_within_limit(dish: Dish, first_area: Int, room: Room) -> Bool {
+  area_of(dish) - first_area <= room.width * room.height + 100_000
+}
+
 pub fn App.new(room: Room, arrangement: Arrangement, seed: Int) -> App {
+  claim result.first_area == area_of(result.dish)
+
   var seeds = random.new(seed)
   dish = new_dish(room, arrangement, edit seeds)
-  App { dish, arrangement, cursor: middle_of(room), room, seeds }
+  App { dish, arrangement, cursor: middle_of(room), room, first_area: room.area(), seeds }
 }
 
 // The dish grows before the mold is put down, so that a layout with no starts has mold all over.
@@ -72,15 +90,18 @@ pub fn App.opened(room: Room, items: Layout, file: OwnFile?, seed: Int) -> App {
   }
 
   claim result.dish.has_new_mold()
+  claim result.first_area == items.width * items.height()
+  claim is_within_limit(result.dish, result.first_area, room)
 
   var seeds = random.new(seed)
   var dish = Dish.from_layout(items, seeds.below(Int.max_value()))
+  first_area = items.width * items.height()
   grow_to_fill(edit dish, room)
   dish.grow_again()
   cursor = middle_of(Room { width: dish.ground.width(), height: dish.ground.height() })
 
   // The scattered oats come after the bare dish.
-  App { dish, arrangement: :bare, cursor, is_paused: true, file, room, seeds }
+  App { dish, arrangement: :bare, cursor, is_paused: true, file, room, first_area, seeds }
 }
 
 fn middle_of(room: Room) -> Spot { Spot { x: room.width / 2, y: room.height / 2 } }
@@ -180,6 +201,13 @@ pub fn App.apply(edit self, action: Action) {
   // A new dish is never saved over the old one's file.
   claim if action is :start_over { @file is none } else { identical(@file, old @file) }
 
+  // No key grows the dish, and only a new dish has a new limit on its growth.
+  claim if action is :start_over {
+    @first_area == area_of(@dish)
+  } else {
+    @first_area == old @first_area and area_of(@dish) == area_of(old @dish)
+  }
+
   // A line that's being drawn has no gaps.
   claim if old @is_drawing_line and action is :move(right, down) | :move_far(right, down) {
     @is_drawing_line and @has_drawn_from(old @cursor, right, down)
@@ -253,6 +281,7 @@ fn App.start_over(edit self) {
   temperament = @dish.temperament
   @dish = new_dish(@room, @arrangement, edit @seeds)
   @dish.temperament = temperament
+  @first_area = @room.area()
   @file = none
   @cursor = middle_of(@room)
   @is_drawing_line = false
