@@ -69,8 +69,8 @@ space, since it opens paused.
 ```
 
 A layout of over 30,000 squares is neither opened nor saved. The dish grows to fill a larger window,
-which can take it over that. One that's thousands of squares long and only a few across may keep its
-size, since keys would lag in a dish that large.
+which can take it over that. One that's thousands of squares long and only a few across may stop
+short of that, since keys would lag in a dish that large.
 
 ## How the veins form
 Nothing plans a route. A speck has three short feelers, which sense trail, salt and the smell of
@@ -115,6 +115,10 @@ speck may split depends on how many its pen and the dish have.
 keeps to the rules above. Apart from `g` and `r`, a key's action changes only the squares that it's
 aimed at. Resizing changes no square that was already there. The cursor stays in the dish. A key
 that scrolls the help changes nothing else. Which keys do that, and when, is only tested.
+
+**A dish's growth has a limit.** However many steps the window takes, a dish only grows if all that
+it has gained would be at most 100,000 squares more than the window shows. That it does grow
+otherwise is only tested.
 
 **A layout is kept.**
 - Neither time nor `g` changes it. Growing again clears all trail and smell, makes every flake

@@ -11,7 +11,7 @@ const steps_per_tick = 2
 // How many squares the cursor goes in a long move.
 const long_move = 5
 
-// The most squares that a dish gains at once, beyond what the window can show.
+// The most squares that a dish gains in all, beyond what the window can show.
 const max_unseen_growth = 100_000
 
 // How many squares fit across and down the window.
@@ -96,7 +96,7 @@ pub fn App.opened(room: Room, items: Layout, file: OwnFile?, seed: Int) -> App {
   var seeds = random.new(seed)
   var dish = Dish.from_layout(items, seeds.below(Int.max_value()))
   first_area = items.width * items.height()
-  grow_to_fill(edit dish, room)
+  grow_to_fill(edit dish, first_area, room)
   dish.grow_again()
   cursor = middle_of(Room { width: dish.ground.width(), height: dish.ground.height() })
 
@@ -124,15 +124,15 @@ pub fn App.fit(edit self, room: Room) {
 
   if room == @room { return }
   @room = room
-  grow_to_fill(edit @dish, room)
+  grow_to_fill(edit @dish, @first_area, room)
 }
 
 // A layout of one row of 30,000 squares would grow to 660,000 in a usual window, and each key would
 // then wait for seconds behind a tick. So a dish that long and thin keeps its size.
-fn grow_to_fill(edit dish: Dish, room: Room) {
+fn grow_to_fill(edit dish: Dish, first_area: Int, room: Room) {
   (width, height) = (dish.ground.width(), dish.ground.height())
-  added = max(width, room.width) * max(height, room.height) - width * height
-  if added <= room.width * room.height + max_unseen_growth { dish.grow_to(room.width, room.height) }
+  added = max(width, room.width) * max(height, room.height) - first_area
+  if added <= room.area() + max_unseen_growth { dish.grow_to(room.width, room.height) }
 }
 
 // A claim can't edit a dish, so it calls this.
