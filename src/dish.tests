@@ -616,3 +616,25 @@ test "from a start at its entrance, the mold fills a maze and reaches the far fl
 
   expect dish.specks.size == 2448 and has_arrived
 }
+
+// Returns how many of the next minute's six stretches of ten seconds have a vein between two
+// squares.
+fn Dish.times_linked(edit self, from: Spot, to: Spot) -> Int {
+  var count = 0
+  for _ in 0..6 {
+    traffic = @traffic(400)
+    if @is_linked(traffic, from, to) { count += 1 }
+  }
+
+  count
+}
+
+test "in every mood, a cut artery is rebuilt through a gap that's far from it, and lasts" {
+  set_time_limit(240s)
+  (west, east) = (Spot { x: 10, y: 18 }, Spot { x: 29, y: 18 })
+  var dish = with_flakes([west, east])
+  dish.temperament = each(Temperament.all)
+  dish.run(800)
+  for y in 4..22 { dish.pour_salt(Spot { x: 20, y }) }
+  expect dish.times_linked(west, east) >= 4
+}
