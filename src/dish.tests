@@ -638,3 +638,27 @@ test "in every mood, a cut artery is rebuilt through a gap that's far from it, a
   for y in 4..22 { dish.pour_salt(Spot { x: 20, y }) }
   expect dish.times_linked(west, east) >= 4
 }
+
+// Returns how often two flakes are linked after a wall parts them. Its gap of four squares is at
+// any side of the dish, and up to 16 squares from the line between them.
+fn times_linked_through_any_gap(mood: Temperament, edit rng: Rng) -> Int {
+  (width, height) = if rng.below(2) == 0 { (40, 22) } else { (22, 40) }
+  var dish = Dish.new(width, height, rng.below(1000))
+  dish.temperament = mood
+  (along, across) = (rng.between(7, 10), rng.between(3, 7) * (2 * rng.below(2) - 1))
+  (start, end) = (dish.from_middle(-along, across), dish.from_middle(along, across))
+  for flake in [start, end] { dish.drop_oat(flake) }
+  dish.run(400)
+
+  first = if across > 0 { -7 } else { -11 }
+  for i in first..first + 18 { dish.pour_salt(dish.from_middle(0, i)) }
+  dish.times_linked(start, end)
+}
+
+test "in every mood, an artery goes through a gap at any side of the dish, most of the time" {
+  set_time_limit(400s)
+  mood = each(Temperament.all)
+  var rng = random.new(100 + Int(mood)), total = 0
+  for _ in 0..3 { total += times_linked_through_any_gap(mood, edit rng) }
+  expect total >= 12  // of 18
+}
