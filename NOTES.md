@@ -9,6 +9,7 @@ None.
 2. Salt always repels. However tempting the trail, a speck turns away from salt that it feels.
 3. A speck acts only on what's near it, so when I move the food, the routes move too.
 4. Busy routes between flakes thicken and idle ones fade, and a route that I cut finds a way around.
+   That holds for a gap of four squares that's far from the route too, and the new route lasts.
    It needn't find a gap of one square, so don't weaken the salt for that.
 5. Left alone, the dish stays lively. It never washes out to solid color or shrinks to a dot.
    - A settled network is lively, so long as specks keep traveling along it.

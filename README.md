@@ -75,8 +75,10 @@ short of that, since keys would lag in a dish that large.
 ## How the veins form
 Nothing plans a route. A speck has three short feelers, which sense trail, salt and the smell of
 oats. When it reaches a new flake, it turns back and leaves a stronger trail for a while, so a route
-with food at both ends outgrows one that leads nowhere. Now and then a speck ignores the trail and
-roams, which is how new flakes and detours are found. src/speck.stet has these rules.
+with food at both ends outgrows one that leads nowhere. If it had to come a long way, past salt, it
+keeps that up for longer and doesn't stray. If it only comes back to the same flake, it turns back
+and earns nothing. Now and then a speck ignores the trail and roams, which is how new flakes and
+detours are found. src/speck.stet has these rules.
 
 ## What's proved
 The proofs don't rule out a crash or a hang. A *pen* is any area that salt and the rim seal off,
@@ -139,8 +141,8 @@ specks move at all, and that each key does its job, is only tested.
 ## What's only tested
 The tests of routes and liveliness use fixed seeds and run for up to 100 seconds of the dish's time.
 - In every mood, on several seeds and shapes of dish: veins link flakes, follow food that's moved,
-  thin out where they're idle, find a way around a cut or through a gap of four squares, and wind
-  through the maze.
+  thin out where they're idle, find a way around a cut or through a gap of four squares, near or
+  far, and wind through the maze.
 - Left alone, the dish doesn't wash out, shrink to a dot or freeze. That's tried from every layout
   in every mood, and with a line, loose grains and a cup of salt.
 - Specks grow back only where there's room, so a wipe or a larger window doesn't fill up a pen, a

@@ -12,7 +12,7 @@ import ./senses { Feeling, Feelings, Heading, Point, Reach, Touch, cell_size }
 pub table Temperament | reach: Reach | feeler_angle: Heading | turn_angle: Heading
     | roam_interval: Int {
   curious  | 11 * cell_size / 2 | 16 | 28 | 250
-  restless | 4 * cell_size      | 15 | 32 | 90
+  restless | 5 * cell_size      | 21 | 32 | 90
   calm     | 7 * cell_size      | 20 | 24 | 600
 }
 
@@ -31,17 +31,33 @@ const faint_trail = 256
 
 // A speck has all of this when it eats, and loses half in about 80 steps.
 const full_vigor = 1536
-type Vigor = Int where 0 <= it <= full_vigor
+const homing_vigor = 2304
+type Vigor = Int where 0 <= it <= homing_vigor
 
 // The most trail that a speck leaves in a step.
-pub const strongest_trail = faint_trail + full_vigor
+pub const strongest_trail = faint_trail + homing_vigor
+
+// A speck has come by a detour if it's gone this many steps without a meal, and remembers salt.
+const long_way = 120
+const salt_memory = 1000
+
+// Such a speck is homing for this many steps, and turns gently, so that it's less easily led off
+// into a loop.
+const homing_steps = 400
+const homing_turn = 19
+
+// One that's back at its last flake after this many steps has gone around a loop.
+const shortest_loop = 36
 
 pub type Speck {
   pub readonly at: Point,
   heading: Heading,
   vigor: Vigor = 0,
   last_meal: Spot? = none,
+  since_meal: Size = 0,  // This and `since_salt` count steps.
+  since_salt: Size = salt_memory,
   roaming: Size = 0,  // It ignores trail and smell for this many more steps.
+  homing: Size = 0,   // It neither tires nor sets off to roam for this many more steps.
 }
 
 // Returns a speck somewhere on the square, facing any way.
@@ -86,6 +102,7 @@ fn Speck.start_roaming(edit self, edit rng: Rng) { @roaming = rng.between(10, 30
 // marking the way here as a way to food.
 fn Speck.give_up_route(edit self, edit rng: Rng) {
   @vigor = 0
+  @homing = 0
   @start_roaming(edit rng)
 }
 
@@ -139,18 +156,22 @@ fn Speck.sense(self, mood: Temperament, ground: Ground, trail: Field, smell: Fie
 
 fn Speck.turn(edit self, mood: Temperament, sensed: Sensed, edit rng: Rng) {
   feelings = sensed.feelings
+  angle: Heading = if @homing > 0 { homing_turn } else { mood.turn_angle }
   match feelings.choose_turn(rng.below(2) == 0) {
-    :left => @heading -%= mood.turn_angle
+    :left => @heading -%= angle
     :straight => {}
-    :right => @heading +%= mood.turn_angle
+    :right => @heading +%= angle
   }
 
   @heading +%= any_turn(wobble, edit rng)
-  if sensed.is_blocked {
+  @since_salt = if feelings.has_salt() { 0 } else { @since_salt + 1 }
+  if sensed.is_blocked and @homing == 0 {
     @give_up_route(edit rng)
+  } else if feelings.ahead is :salt {
+    @start_roaming(edit rng)
   } else if @roaming > 0 {
     @roaming -= 1
-  } else if not feelings.has_salt() and rng.below(mood.roam_interval) == 0 {
+  } else if @homing == 0 and not feelings.has_salt() and rng.below(mood.roam_interval) == 0 {
     @start_roaming(edit rng)
     @heading +%= any_turn(60, edit rng)
   }
@@ -188,19 +209,29 @@ pub fn Speck.advance(edit self, ground: Ground, edit crowd: Grid<i32>, edit rng:
 }
 
 // At a new flake, the speck perks up and turns back the way it came, so it shuttles between flakes.
-// A loop that only returns to the same flake earns it nothing.
+// After a detour it's homing too, or it would tire before it had marked the way back. A loop that
+// only returns to the same flake earns it nothing, and it turns back in place of going around
+// again.
 pub fn Speck.eat(edit self) {
   if not @is_near_last_meal() {
-    @vigor = full_vigor
+    is_detour = @since_meal > long_way and @since_salt < salt_memory
+    @vigor = if is_detour { homing_vigor } else { full_vigor }
+    @homing = if is_detour { homing_steps } else { 0 }
+    @heading +%= half_turn
+  } else if @since_meal >= shortest_loop {
     @heading +%= half_turn
   }
 
   @last_meal = @at.square()
+  @since_meal = 0
 }
 
-pub fn Speck.tire(edit self) { @vigor = @vigor * 127 / 128 }
+pub fn Speck.tire(edit self) {
+  @since_meal += 1
+  if @homing > 0 { @homing -= 1 } else { @vigor = @vigor * 127 / 128 }
+}
 
-// Returns how much trail the speck leaves in a step. It leaves up to seven times as much after a
+// Returns how much trail the speck leaves in a step. It leaves up to ten times as much after a
 // meal, which is all that makes a route between flakes outgrow one that leads nowhere.
 pub fn Speck.trail_left(self) -> u16 {
   u16(faint_trail + if @roaming > 0 { @vigor / 4 } else { @vigor })

@@ -52,6 +52,24 @@ test "it turns back at a new flake, and gains nothing from the same one again" {
   expect speck.heading == half_turn and speck.vigor < full_vigor
 }
 
+test "it turns back at the same flake once it has gone around a loop" {
+  var speck = facing_right()
+  speck.eat()
+  for _ in 0..shortest_loop { speck.tire() }
+  speck.eat()
+  expect speck.heading == 0 and speck.vigor < full_vigor
+}
+
+test "its vigor lasts longer only after a long way that went past salt" {
+  (since_meal, since_salt) = (each(40, 200), each(100, salt_memory))
+  var speck = Speck { ..facing_right(), since_meal, since_salt }
+  speck.eat()
+  for _ in 0..200 { speck.tire() }
+  expect (speck.vigor >= full_vigor) == (since_meal == 200 and since_salt == 100)
+  for _ in 0..700 { speck.tire() }
+  expect speck.vigor == 0
+}
+
 test "it leaves more trail after a meal, until that wears off" {
   var speck = facing_right()
   usual = speck.trail_left()
