@@ -662,3 +662,34 @@ test "in every mood, an artery goes through a gap at any side of the dish, most 
   for _ in 0..3 { total += times_linked_through_any_gap(mood, edit rng) }
   expect total >= 12  // of 18
 }
+
+// How many specks some squares hold, and how many of those squares are lit, summed over time.
+data Presence { specks: Int = 0, lit: Int = 0 }
+
+// Lets the mold settle, and then adds what's on the given half of the dish, less what's on the
+// other.
+fn Dish.compare_halves(edit self, half: Set<Spot>, edit excess: Presence) {
+  @run(800)
+  for _ in 0..20 {
+    @run(60)
+    excess.specks += 2 * @specks_where(it => half.has(it)) - @specks.size
+    for square in @squares() {
+      if @trail_on(square) >= 450 {
+        excess.lit += if half.has(square) { 1 } else { -1 }
+      }
+    }
+  }
+}
+
+test "in every mood, a half that has rows of grains is dimmer, and holds fewer specks" {
+  set_time_limit(240s)
+  var dish = Dish.new(40, 22, 1), excess = Presence {}
+  dish.temperament = each(Temperament.all)
+  half = Set.of(dish.squares().filter(square => square.x >= 20))
+  for square in half {
+    if square.x % 3 == 0 and square.y % 3 == 0 { dish.pour_salt(square) }
+  }
+
+  dish.compare_halves(half, edit excess)
+  expect excess.specks < 0 and excess.lit < 0
+}
