@@ -2,6 +2,7 @@
 //
 //     stet build slow/mold.stet -o tmp/mold && tmp/mold
 import cores
+import random
 import /src/dish { Dish }
 import /src/field
 import /src/grid { Grid, Spot }
@@ -72,10 +73,49 @@ fn finds_far_gap(mood: Temperament, is_upside_down: Bool) -> Bool {
   linked >= 8 and lasted >= 7
 }
 
+// What each half had, summed over time. The left is first.
+data Halves { specks: [Int; 2], brightness: [Int; 2] }
+
+// Salts the right half, in rows or at random, and watches the second minute.
+fn halves_with_grains(mood: Temperament, is_in_rows: Bool, seed: Int) -> Halves {
+  var dish = bare_dish(mood, seed), rng = random.new(seed)
+  squares = List.filled_by(40 * 22, i => Spot { x: i % 40, y: i / 40 })
+  var right = squares.filter(it => it.x >= 20)
+  rng.shuffle(edit right)
+  if is_in_rows { right.retain(it => it.x % 3 == 0 and it.y % 3 == 0) } else { right.truncate(20) }
+  for grain in right { dish.pour_salt(grain) }
+
+  run(edit dish, 60 * steps_per_second)
+  var halves = Halves { specks: [0, 0], brightness: [0, 0] }
+  for _ in 0..60 {
+    run(edit dish, steps_per_second)
+    for speck in dish.specks { halves.specks[speck.at.square().x / 20] += 1 }
+    for square in squares {
+      // The screen's scale flattens like this.
+      trail = trail_on(dish, square)
+      halves.brightness[square.x / 20] += 100 * trail / (trail + 1600)
+    }
+  }
+
+  halves
+}
+
+fn favors_clean_half(mood: Temperament, is_in_rows: Bool) -> Bool {
+  runs = cores.map(seeds, seed => halves_with_grains(mood, is_in_rows, seed))
+  specks = 100 * runs.sum(it => it.specks[1]) / runs.sum(it => it.specks.sum())
+  light = 100 * runs.sum(it => it.brightness[1]) / runs.sum(it => it.brightness.sum())
+  grains = if is_in_rows { "rows of grains" } else { "20 grains" }
+  Console.print(
+    "{mood.name}, {grains}: that half has {specks}% of the specks, {light}% of the light"
+  )
+  specks < 50 and light < 50
+}
+
 fn main() -> u8 {
   var results = List<Bool>()
   for mood in Temperament.all {
     for is_upside_down in [false, true] { results.push(finds_far_gap(mood, is_upside_down)) }
+    for is_in_rows in [true, false] { results.push(favors_clean_half(mood, is_in_rows)) }
   }
 
   if results.has(false) { 1 } else { 0 }

@@ -693,3 +693,35 @@ test "in every mood, a half that has rows of grains is dimmer, and holds fewer s
   dish.compare_halves(half, edit excess)
   expect excess.specks < 0 and excess.lit < 0
 }
+
+test "in every mood, the mold favors the clean half, wherever and however thickly grains are strewn" {
+  set_time_limit(400s)
+  mood = each(Temperament.all)
+  var rng = random.new(110 + Int(mood)), excess = Presence {}
+  for side in (Spot { x: 0, y: 0 }).sides() {
+    var dish = Dish.new(40, 22, rng.below(1000))
+    dish.temperament = mood
+    var half = dish.squares().filter(it => side.x * (2 * it.x - 39) + side.y * (2 * it.y - 21) > 0)
+    rng.shuffle(edit half)
+    for grain in half[..rng.between(20, 60)] { dish.pour_salt(grain) }
+    dish.compare_halves(Set.of(half), edit excess)
+  }
+
+  expect excess.specks < 0 and excess.lit < 0
+}
+
+test "in every mood, a flake among grains is linked to one outside them" {
+  set_time_limit(240s)
+  var dish = Dish.new(40, 22, 1)
+  dish.temperament = each(Temperament.all)
+  for square in dish.squares() {
+    if square.x >= 20 and square.x % 3 == 0 and square.y % 3 == 0 { dish.pour_salt(square) }
+  }
+
+  dish.run(800)
+  (outside, among) = (Spot { x: 10, y: 10 }, Spot { x: 31, y: 10 })
+  for flake in [outside, among] { dish.drop_oat(flake) }
+  dish.run(1200)
+  traffic = dish.traffic(400)
+  expect dish.is_linked(traffic, outside, among)
+}
