@@ -7,6 +7,8 @@ None.
 1. Nothing crosses an unbroken line of salt, even a diagonal one: no speck, no trail and no smell.
    Grains that touch only at a corner make an unbroken line, and the rim can close one.
 2. Salt always repels. However tempting the trail, a speck turns away from salt that it feels.
+   The mold favors clean ground over scattered grains, but still reaches a flake among them. Where
+   that pulls against finding a gap or winding through a maze, those come first.
 3. A speck acts only on what's near it, so when I move the food, the routes move too.
 4. Busy routes between flakes thicken and idle ones fade, and a route that I cut finds a way around.
    That holds for a gap of four squares that's far from the route too, and the new route lasts.

@@ -27,6 +27,12 @@ and the veins link them. Pour salt `::` across a vein and the mold feels for a w
 If you draw a maze, leave its gaps at least four squares wide. The salt on both sides of a gap
 repels the mold, so it can be slow to find one of two or three, and seldom finds a gap of one.
 
+Scattered grains keep hungry mold away, but don't keep it out. Over the second minute of a bare dish,
+a half with 20 grains, or one on every third square of every third row, held 22% to 41% of the
+specks, depending on the mood. Five grains made little difference. Specks that have eaten in the
+last half minute are bolder, or they wouldn't find a gap. So with a flake in the clean half, the half
+with 20 grains held about 50% of them, and with a flake in each half, 60% to 64%.
+
 It looks best in true color, and also works with 256 colors, 16 or none. The whole dish keeps
 moving, so over a slow connection keys wait behind the picture, and a smaller window answers faster.
 
@@ -78,7 +84,8 @@ oats. When it reaches a new flake, it turns back and leaves a stronger trail for
 with food at both ends outgrows one that leads nowhere. If it had to come a long way, past salt, it
 keeps that up for longer and doesn't stray. If it only comes back to the same flake, it turns back
 and earns nothing. Now and then a speck ignores the trail and roams, which is how new flakes and
-detours are found. src/speck.stet has these rules.
+detours are found. Salt startles a starving speck, which turns around and flees, unless it's already
+among grains. src/speck.stet has these rules.
 
 ## What's proved
 The proofs don't rule out a crash or a hang. A *pen* is any area that salt and the rim seal off,
@@ -104,7 +111,7 @@ there's none within two squares. If just one of the two side feelers reports sal
 the other way by at least a sixteenth of a turn, whatever the trail, the smell and chance. If the
 one ahead does, it turns aside as far. Every speck steers like this before it moves, though bumping
 into something or reaching a flake can then turn it any way. That left and right match the screen,
-and that the mold keeps back from a line, is only tested.
+and that the mold keeps back from a line or from grains, is only tested.
 
 **A speck acts only on what's near it.** Its steering ignores salt, trail and smell that are more
 than two squares off, and any trail and smell across a line. Its move depends only on the salt, rim
@@ -140,9 +147,12 @@ specks move at all, and that each key does its job, is only tested.
 
 ## What's only tested
 The tests of routes and liveliness use fixed seeds and run for up to 100 seconds of the dish's time.
+slow/mold.stet counts more runs of a far gap and of scattered grains, and is run by hand.
 - In every mood, on several seeds and shapes of dish: veins link flakes, follow food that's moved,
   thin out where they're idle, find a way around a cut or through a gap of four squares, near or
   far, and wind through the maze.
+- With no food, the mold favors a clean half over one that's strewn with grains. A flake among grains
+  is still linked.
 - Left alone, the dish doesn't wash out, shrink to a dot or freeze. That's tried from every layout
   in every mood, and with a line, loose grains and a cup of salt.
 - Specks grow back only where there's room, so a wipe or a larger window doesn't fill up a pen, a

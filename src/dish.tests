@@ -669,9 +669,9 @@ data Presence { specks: Int = 0, lit: Int = 0 }
 // Lets the mold settle, and then adds what's on the given half of the dish, less what's on the
 // other.
 fn Dish.compare_halves(edit self, half: Set<Spot>, edit excess: Presence) {
-  @run(800)
+  @run(2000)
   for _ in 0..20 {
-    @run(60)
+    @run(40)
     excess.specks += 2 * @specks_where(it => half.has(it)) - @specks.size
     for square in @squares() {
       if @trail_on(square) >= 450 {

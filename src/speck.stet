@@ -49,6 +49,17 @@ const homing_turn = 19
 // One that's back at its last flake after this many steps has gone around a loop.
 const shortest_loop = 36
 
+// Salt startles a speck that hasn't eaten or felt salt for this many steps. It turns most of the
+// way around and flees, or veins would catch on scattered grains and gather there. One that's
+// already among grains isn't startled, so it can leave more easily than it came, and a dish that's
+// strewn all over still has veins.
+const starving_steps = 1200
+const used_to_salt_steps = 100
+const startled_turn = 104
+
+// After a fright or a loop, a speck leaves no trail for this many steps.
+const discouraged_steps = 30
+
 pub type Speck {
   pub readonly at: Point,
   heading: Heading,
@@ -56,8 +67,9 @@ pub type Speck {
   last_meal: Spot? = none,
   since_meal: Size = 0,  // This and `since_salt` count steps.
   since_salt: Size = salt_memory,
-  roaming: Size = 0,  // It ignores trail and smell for this many more steps.
-  homing: Size = 0,   // It neither tires nor sets off to roam for this many more steps.
+  roaming: Size = 0,      // It ignores trail and smell for this many more steps.
+  discouraged: Size = 0,  // It leaves no trail for this many more steps.
+  homing: Size = 0,       // It neither tires nor sets off to roam for this many more steps.
 }
 
 // Returns a speck somewhere on the square, facing any way.
@@ -106,13 +118,20 @@ fn Speck.give_up_route(edit self, edit rng: Rng) {
   @start_roaming(edit rng)
 }
 
+fn Speck.is_shy_of_salt(self) -> Bool {
+  @since_meal >= starving_steps and @since_salt >= used_to_salt_steps
+}
+
 // `side` is -1 for the left feeler, 0 for the one ahead and 1 for the right.
 spec fn Speck.feels_salt(self, ground: Ground, mood: Temperament, side: Int) -> Bool {
   senses.touch(ground, @at, u8.wrap(@heading + side * mood.feeler_angle), mood.reach) is :salt
 }
 
-// Returns whether going from one heading to the other is a sixteenth to a quarter turn clockwise.
-spec fn is_right_turn(from: Heading, to: Heading) -> Bool { 16 <= to -% from <= 64 }
+// Returns whether going from one heading to the other is a sixteenth to a quarter turn clockwise,
+// or six or seven sixteenths for a speck that's startled.
+spec fn is_right_turn(from: Heading, to: Heading, is_startled: Bool) -> Bool {
+  if is_startled { 96 <= to -% from <= 112 } else { 16 <= to -% from <= 64 }
+}
 
 // Feels ahead, and turns.
 pub fn Speck.steer(
@@ -129,10 +148,11 @@ pub fn Speck.steer(
   // turns aside from salt that's ahead.
   spec is_left_salted = (old self).feels_salt(ground, mood, -1)
   spec is_right_salted = (old self).feels_salt(ground, mood, 1)
-  claim if is_left_salted and not is_right_salted { is_right_turn(old @heading, @heading) }
-  claim if is_right_salted and not is_left_salted { is_right_turn(@heading, old @heading) }
+  spec is_shy = (old self).is_shy_of_salt()
+  claim if is_left_salted and not is_right_salted { is_right_turn(old @heading, @heading, is_shy) }
+  claim if is_right_salted and not is_left_salted { is_right_turn(@heading, old @heading, is_shy) }
   claim if (old self).feels_salt(ground, mood, 0) {
-    is_right_turn(old @heading, @heading) or is_right_turn(@heading, old @heading)
+    is_right_turn(old @heading, @heading, is_shy) or is_right_turn(@heading, old @heading, is_shy)
   }
 
   @turn(mood, @sense(mood, ground, trail, smell), edit rng)
@@ -156,7 +176,15 @@ fn Speck.sense(self, mood: Temperament, ground: Ground, trail: Field, smell: Fie
 
 fn Speck.turn(edit self, mood: Temperament, sensed: Sensed, edit rng: Rng) {
   feelings = sensed.feelings
-  angle: Heading = if @homing > 0 { homing_turn } else { mood.turn_angle }
+  is_startled = feelings.has_salt() and @is_shy_of_salt()
+  angle: Heading = if is_startled {
+    startled_turn
+  } else if @homing > 0 {
+    homing_turn
+  } else {
+    mood.turn_angle
+  }
+
   match feelings.choose_turn(rng.below(2) == 0) {
     :left => @heading -%= angle
     :straight => {}
@@ -165,7 +193,11 @@ fn Speck.turn(edit self, mood: Temperament, sensed: Sensed, edit rng: Rng) {
 
   @heading +%= any_turn(wobble, edit rng)
   @since_salt = if feelings.has_salt() { 0 } else { @since_salt + 1 }
-  if sensed.is_blocked and @homing == 0 {
+  if @discouraged > 0 { @discouraged -= 1 }
+  if is_startled {
+    @roaming = discouraged_steps
+    @discouraged = discouraged_steps
+  } else if sensed.is_blocked and @homing == 0 {
     @give_up_route(edit rng)
   } else if feelings.ahead is :salt {
     @start_roaming(edit rng)
@@ -217,8 +249,10 @@ pub fn Speck.eat(edit self) {
     is_detour = @since_meal > long_way and @since_salt < salt_memory
     @vigor = if is_detour { homing_vigor } else { full_vigor }
     @homing = if is_detour { homing_steps } else { 0 }
+    @discouraged = 0
     @heading +%= half_turn
   } else if @since_meal >= shortest_loop {
+    if @homing == 0 { @discouraged = discouraged_steps }
     @heading +%= half_turn
   }
 
@@ -234,5 +268,6 @@ pub fn Speck.tire(edit self) {
 // Returns how much trail the speck leaves in a step. It leaves up to ten times as much after a
 // meal, which is all that makes a route between flakes outgrow one that leads nowhere.
 pub fn Speck.trail_left(self) -> u16 {
+  if @discouraged > 0 { return 0 }
   u16(faint_trail + if @roaming > 0 { @vigor / 4 } else { @vigor })
 }

@@ -57,7 +57,7 @@ test "it turns back at the same flake once it has gone around a loop" {
   speck.eat()
   for _ in 0..shortest_loop { speck.tire() }
   speck.eat()
-  expect speck.heading == 0 and speck.vigor < full_vigor
+  expect speck.heading == 0 and speck.vigor < full_vigor and speck.trail_left() == 0
 }
 
 test "its vigor lasts longer only after a long way that went past salt" {
@@ -90,6 +90,19 @@ test "it always turns from salt, even where the trail and the smell lead there" 
   expect mood.turn_angle - wobble <= speck.heading <= mood.turn_angle + wobble
 }
 
+test "salt startles a starving speck, unless it's used to salt" {
+  (since_meal, since_salt) = (each(100, 2000), each(10, 200))
+  var salted = floor
+  var speck = Speck { ..facing_right(), since_meal, since_salt }
+  var rng = random.new(1)
+  salted.set_salt(Spot { x: 3, y: 2 }, true)
+  speck.steer(:curious, salted, nothing, nothing, edit rng)
+  is_startled = since_meal == 2000 and since_salt == 200
+  expect (speck.heading > 64) == is_startled and (speck.trail_left() == 0) == is_startled
+  for _ in 0..discouraged_steps { speck.steer(:curious, floor, nothing, nothing, edit rng) }
+  expect speck.trail_left() == faint_trail
+}
+
 // Returns the place that's this far from `from`. It doesn't use the table that specks do.
 fn point_toward(from: Point, heading: Int, distance: Int) -> Point {
   angle = tau * F64(heading) / 256.0
@@ -119,7 +132,7 @@ fn squares_around(point: Point) -> Set<Spot> {
 }
 
 test "facing any way, it turns from a grain on either side, though a trail leads there" {
-  (mood, side) = (each(Temperament.all), each(-1, 1))
+  (mood, side, since_meal) = (each(Temperament.all), each(-1, 1), each(0, starving_steps))
   var tried = 0
   for heading in 0..256 {
     for i in 0..9 {
@@ -142,7 +155,8 @@ test "facing any way, it turns from a grain on either side, though a trail leads
       }
 
       if squares_around(tip).size > 1 { continue }
-      expect side * drift(Speck { at, heading: Heading(heading) }, mood, salted, trail) < -100
+      speck = Speck { at, heading: Heading(heading), since_meal }
+      expect side * drift(speck, mood, salted, trail) < -100
       tried += 1
     }
   }
