@@ -69,7 +69,7 @@ None.
     starts from the run's first square, going right along the bottom and then up. From the corner
     it goes down.
   - All other new ground is open, even where that leaves it sealed off from the mold.
-- A dish keeps its size if it would have gained over 100,000 squares more than the window shows.
+- A dish keeps its size if it would have gained over 75,000 squares more than the window shows.
   That counts all that it has gained since it was opened or `r` made it.
 - A smaller window shows the part around the cursor, until `r` fits a new dish to it.
 - While the help is open and doesn't all fit, the up and down arrows, `k` and `j` scroll it and do

@@ -126,7 +126,7 @@ aimed at. Resizing changes no square that was already there. The cursor stays in
 that scrolls the help changes nothing else. Which keys do that, and when, is only tested.
 
 **A dish's growth has a limit.** However many steps the window takes, a dish only grows if all that
-it has gained would be at most 100,000 squares more than the window shows. That it does grow
+it has gained would be at most 75,000 squares more than the window shows. That it does grow
 otherwise is only tested.
 
 **A layout is kept.**

@@ -12,7 +12,7 @@ const steps_per_tick = 2
 const long_move = 5
 
 // The most squares that a dish gains in all, beyond what the window can show.
-const max_unseen_growth = 100_000
+const max_unseen_growth = 75_000
 
 // How many squares fit across and down the window.
 pub data Room { width: Extent, height: Extent }
@@ -72,7 +72,7 @@ pub type App {
 spec fn area_of(dish: Dish) -> Int { dish.ground.width() * dish.ground.height() }
 
 spec fn is_within_limit(dish: Dish, first_area: Int, room: Room) -> Bool {
-  area_of(dish) - first_area <= room.width * room.height + 100_000
+  area_of(dish) - first_area <= room.width * room.height + 75_000
 }
 
 pub fn App.new(room: Room, arrangement: Arrangement, seed: Int) -> App {

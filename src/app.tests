@@ -202,9 +202,9 @@ test "a long, thin dish grows no further when its window is dragged a row at a t
   var app = App.opened(Room { width: 40, height: 22 }, items, none, 1)
   for height in 3..=22 {
     app.fit(Room { width: 40, height })
-    expect app.dish.ground.height() <= 4
+    expect app.dish.ground.height() <= 3
   }
 
   app.apply(:grow_again)
-  expect app.dish.specks.size == 360_000
+  expect app.dish.specks.size == 270_000
 }
