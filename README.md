@@ -29,9 +29,10 @@ repels the mold, so it can be slow to find one of two or three, and seldom finds
 
 Scattered grains keep hungry mold away, but don't keep it out. Over the second minute of a bare dish,
 a half with 20 grains, or one on every third square of every third row, held 22% to 41% of the
-specks, depending on the mood. Five grains made little difference. Specks that have eaten in the
-last half minute are bolder, or they wouldn't find a gap. So with a flake in the clean half, the half
-with 20 grains held about 50% of them, and with a flake in each half, 60% to 64%.
+specks, depending on the mood. Five grains made little difference. A speck is bolder for its first
+half minute, and for as long after each meal, so that the mold still finds gaps. So with a flake in
+the clean half, the half with 20 grains held about 50% of the specks, and with a flake in each half,
+60% to 64%.
 
 It looks best in true color, and also works with 256 colors, 16 or none. The whole dish keeps
 moving, so over a slow connection keys wait behind the picture, and a smaller window answers faster.
@@ -100,8 +101,8 @@ even with grains that touch only at their corners.
 - Only a wipe or starting over removes salt, and only `w` and `r` ask for those. When the dish
   grows, a pen that the rim closed is still sealed. Neither growth nor any key but `g` and `r` adds
   or moves a speck, trail or smell.
-- On a layout with starts, `g` and opening leave no mold outside the patches, so none that's
-  behind a wall from its start, and none in a pen with no start.
+- On a layout with starts, `g` and opening leave no mold outside the patches, which never reach
+  through salt, and none in a pen with no start.
 - Any salt that a larger window adds is in straight lines, one square thick, that go out from salt
   on the old rim. That only the ends of walls get a line, and just one each, is only tested.
 - A line that's drawn has salt on every square that the cursor went over.

@@ -29,7 +29,7 @@ const full_cell = 4
 
 const faint_trail = 256
 
-// A speck has all of this when it eats, and loses half in about 80 steps.
+// A speck has all of this when it eats, or more after a detour, and loses half in about 80 steps.
 const full_vigor = 1536
 const homing_vigor = 2304
 type Vigor = Int where 0 <= it <= homing_vigor
@@ -49,10 +49,9 @@ const homing_turn = 19
 // One that's back at its last flake after this many steps has gone around a loop.
 const shortest_loop = 36
 
-// Salt startles a speck that hasn't eaten or felt salt for this many steps. It turns most of the
-// way around and flees, or veins would catch on scattered grains and gather there. One that's
-// already among grains isn't startled, so it can leave more easily than it came, and a dish that's
-// strewn all over still has veins.
+// Salt startles a starving speck, which turns most of the way around and flees. Otherwise veins
+// would catch on scattered grains and gather there. One that has just felt salt is used to it, so
+// it leaves a strewn part more easily than it came, and a dish that's strewn all over has veins.
 const starving_steps = 1200
 const used_to_salt_steps = 100
 const startled_turn = 104
@@ -200,6 +199,7 @@ fn Speck.turn(edit self, mood: Temperament, sensed: Sensed, edit rng: Rng) {
   } else if sensed.is_blocked and @homing == 0 {
     @give_up_route(edit rng)
   } else if feelings.ahead is :salt {
+    // A homing speck keeps its vigor, but still veers off, which draws the vein back from the salt.
     @start_roaming(edit rng)
   } else if @roaming > 0 {
     @roaming -= 1
