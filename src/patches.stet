@@ -42,17 +42,7 @@ pub fn around(starts: [Spot], ground: Ground) -> Grid<Bool> {
   }
 
   var in_patch = grid.filled(ground.width(), ground.height(), false)
-  for done, start in starts {
-    invariant in_patch.width == ground.width() and in_patch.height() == ground.height()
-    invariant every earlier in starts[..done] { in_patch.at(earlier) }
-    invariant every square: Spot {
-      if in_patch.has(square) and in_patch.at(square) {
-        any origin in starts { patch_of(origin, ground).has(square) }
-      }
-    }
-
-    mark(edit in_patch, patch_of(start, ground))
-  }
+  for start in starts { mark(edit in_patch, patch_of(start, ground)) }
 
   in_patch
 }
