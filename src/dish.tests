@@ -607,6 +607,7 @@ test "growing again makes eaten flakes whole, and clears the trail and the smell
 test "from a start at its entrance, the mold fills a maze and reaches the far flake in a minute" {
   set_time_limit(240s)
   var dish = drawn_maze(), has_arrived = false
+  dish.temperament = each(Temperament.all)
   dish.mark_start(Spot { x: 4, y: 5 })
   dish.grow_again()
   for _ in 0..60 {
@@ -636,7 +637,11 @@ test "in every mood, a cut artery is rebuilt through a gap that's far from it, a
   dish.temperament = each(Temperament.all)
   dish.run(800)
   for y in 4..22 { dish.pour_salt(Spot { x: 20, y }) }
-  expect dish.times_linked(west, east) >= 4
+  dish.run(1600)
+  for _ in 0..2 {
+    traffic = dish.traffic(400)
+    expect dish.is_linked(traffic, west, east)
+  }
 }
 
 // Returns how often two flakes are linked after a wall parts them. Its gap of four squares is at

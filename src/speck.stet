@@ -49,15 +49,16 @@ const homing_turn = 19
 // One that's back at its last flake after this many steps has gone around a loop.
 const shortest_loop = 36
 
+// It then leaves no trail for this many steps. Much longer, and calm mold can stall in a maze.
+const steps_after_loop = 15
+
 // Salt startles a starving speck, which turns most of the way around and flees. Otherwise veins
 // would catch on scattered grains and gather there. One that has just felt salt is used to it, so
 // it leaves a strewn part more easily than it came, and a dish that's strewn all over has veins.
 const starving_steps = 1200
 const used_to_salt_steps = 100
 const startled_turn = 104
-
-// After a fright or a loop, a speck leaves no trail for this many steps.
-const discouraged_steps = 30
+const fleeing_steps = 30
 
 pub type Speck {
   pub readonly at: Point,
@@ -194,8 +195,8 @@ fn Speck.turn(edit self, mood: Temperament, sensed: Sensed, edit rng: Rng) {
   @since_salt = if feelings.has_salt() { 0 } else { @since_salt + 1 }
   if @discouraged > 0 { @discouraged -= 1 }
   if is_startled {
-    @roaming = discouraged_steps
-    @discouraged = discouraged_steps
+    @roaming = fleeing_steps
+    @discouraged = fleeing_steps
   } else if sensed.is_blocked and @homing == 0 {
     @give_up_route(edit rng)
   } else if feelings.ahead is :salt {
@@ -252,7 +253,7 @@ pub fn Speck.eat(edit self) {
     @discouraged = 0
     @heading +%= half_turn
   } else if @since_meal >= shortest_loop {
-    if @homing == 0 { @discouraged = discouraged_steps }
+    if @homing == 0 { @discouraged = steps_after_loop }
     @heading +%= half_turn
   }
 

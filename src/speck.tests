@@ -99,7 +99,7 @@ test "salt startles a starving speck, unless it's used to salt" {
   speck.steer(:curious, salted, nothing, nothing, edit rng)
   is_startled = since_meal == 2000 and since_salt == 200
   expect (speck.heading > 64) == is_startled and (speck.trail_left() == 0) == is_startled
-  for _ in 0..discouraged_steps { speck.steer(:curious, floor, nothing, nothing, edit rng) }
+  for _ in 0..fleeing_steps { speck.steer(:curious, floor, nothing, nothing, edit rng) }
   expect speck.trail_left() == faint_trail
 }
 
