@@ -4,8 +4,9 @@
 None.
 
 ## Rules that must always hold
-1. Nothing crosses an unbroken line of salt, even a diagonal one: no speck, no trail and no smell.
-   Grains that touch only at a corner make an unbroken line, and the rim can close one.
+1. Nothing crosses an unbroken line of salt, even a diagonal one, however the window is resized: no
+   speck, no trail and no smell. Grains that touch only at a corner make an unbroken line, and the
+   rim can close one.
 2. Salt always repels. However tempting the trail, a speck turns away from salt that it feels.
    The mold favors clean ground over scattered grains, but still reaches a flake among them. Where
    that pulls against finding a gap or winding through a maze, those come first.
@@ -21,22 +22,20 @@ None.
 6. A key answers at once, even while paused, and a paused dish changes only where I touch it.
    That's on a terminal that keeps up with the picture. A slow connection is a limit, which
    README.md must give.
-7. Parts of the dish that salt keeps apart stay apart, however the window is resized.
-8. A larger window adds no salt, except one thin line from the end of each wall.
-9. Scrolling the help never moves the cursor or changes the dish.
-10. Neither time nor putting down mold ever changes the layout, and a saved layout opens exactly as
-    it was, given a window no larger than its dish.
-11. Once mold is put down on a layout with starts, a sealed part without one has no mold until I
-    open it.
-12. Saving never destroys anything that this garden didn't read or write itself, and never leaves
+7. A larger window adds no salt, except one thin line from the end of each wall.
+8. Scrolling the help never moves the cursor or changes the dish.
+9. Neither time nor putting down mold ever changes the layout, and a saved layout opens exactly as
+   it was, given a window no larger than its dish.
+10. On a layout with starts, the mold begins only in their patches, and never with more than three
+    specks on a square. A patch never reaches through salt, even if there's a longer way around, so
+    a sealed part with no start has no mold until I open it.
+11. Saving never destroys anything that this garden didn't read or write itself, and never leaves
     half of a layout.
-13. No square begins with more than three specks, however many starts are near it.
-14. A patch never reaches through salt, even if there's a longer way around.
 
 ## Other rules that a user would notice
 - Salt kills the specks under it, and removes a flake or a start from the layout, as a wipe does.
   Neither can be put on salt, so only a wipe opens a line. A start and a flake replace each other.
-- The mold can't sense a start or an eaten flake, and an eaten flake isn't counted.
+- An eaten flake isn't counted among the flakes.
 - A wipe clears three squares by three of everything, specks included, and ends a line being drawn.
 - Lost specks grow back by splitting from living ones, until there are three for each open square.
   A speck splits only where the squares within six steps of it have fewer than that, so new mold
@@ -47,9 +46,7 @@ None.
   Dropping one on another makes it whole again. No new flakes appear by themselves.
 - The rim is a wall, so nothing wraps around.
 - Starting over keeps the mood, and a paused garden stays paused. Each new dish is different.
-- `g` keeps the cursor, the mood, the pause and the dish's size, and ends a line being drawn. The
-  mold spreads differently each time.
-- A square in a patch gets its specks even if it has a flake.
+- `g` ends a line being drawn, and the mold spreads differently each time.
 - Until the next key, the screen says where `v` saved, or why it couldn't, in place of the row of
   keys. A save that fails doesn't change which file the next one replaces.
 - `v` leaves alone a file that it may not read, as it does one that has changed. One that's
@@ -72,7 +69,8 @@ None.
 - A dish keeps its size if it would have gained over 75,000 squares more than the window shows.
   That counts all that it has gained since it was opened or `r` made it.
 - A smaller window shows the part around the cursor, until `r` fits a new dish to it.
-- While the help is open and doesn't all fit, the up and down arrows, `k` and `j` scroll it and do
-  nothing else. It opens at its top each time. Every other key closes it and does its usual job, as
-  all keys do when it fits. `J`, `K`, `2`, `8` and an arrow with Shift count as other keys.
+- The help opens at its top each time. The keys that scroll it do nothing else, and only scroll it
+  while it doesn't all fit. `J`, `K`, `2`, `8` and an arrow with Shift never do. A key that doesn't
+  scroll the help closes it and does its usual job, apart from those in README.md's limits.
+- Shift makes a move long, and changes no other key. With Alt, only `q` and `?` do their jobs.
 - It exits with 0 after `q`, 130 after Ctrl-C, and 1 if there's no terminal or the file is refused.

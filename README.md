@@ -79,6 +79,13 @@ A layout of over 30,000 squares is neither opened nor saved. The dish grows to f
 which can take it over that. One that's thousands of squares long and only a few across may stop
 short of that, since keys would lag in a dish that large.
 
+## Limits
+- A link with a name like garden-1.txt can't be opened if it leads to a file with another kind of
+  name.
+- Keys with Ctrl, and the number pad's 5 with Num Lock off, don't close the help.
+- A garden with no file can't be saved once its current folder has been removed, even if that
+  folder is made again.
+
 ## How the veins form
 Nothing plans a route. A speck has three short feelers, which sense trail, salt and the smell of
 oats. When it reaches a new flake, it turns back and leaves a stronger trail for a while, so a route
