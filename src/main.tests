@@ -19,10 +19,10 @@ fn last_screen(columns: tui.Dimension, rows: tui.Dimension) -> Text {
   pane.frame(0).text()
 }
 
-test "q quits, and the terminal is put back" {
+test "q quits, with Shift or Alt too, and the terminal is put back" {
   // If the q were lost, the program would rightly keep running.
   run_as_written()
-  Stdin.after(1s, "q")
+  Stdin.after(1s, each("q", "Q", "\x1bq"))
   expect main() == 0 and Terminal.mode is :normal
   expect Stdout.out.contains("specks")
 }

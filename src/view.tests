@@ -820,3 +820,87 @@ test "whatever happens in the folder, v replaces only what that garden last read
     }
   }
 }
+
+test "the number pad moves the cursor, and a capital moves it far or does what its letter does" {
+  io.save("dot.txt", ".")
+  var player = Player.opening("dot.txt")
+  for (key, x, y) in [
+    ("", 20, 11),
+    ("7", 19, 10),
+    ("9", 20, 9),
+    ("3", 21, 10),
+    ("1", 20, 11),
+    ("\x1b[H", 19, 10),  // Home
+    ("\x1b[5~", 20, 9),  // Page Up
+    ("\x1b[F", 19, 10),  // End
+    ("Y", 14, 5),
+  ] {
+    player.press(key)
+    expect player.app.cursor == Spot { x, y }
+  }
+
+  player.press("p")
+  expect not player.app.is_paused
+  player.press("P")
+  expect player.app.is_paused
+}
+
+test "with Alt, ? opens the help, and the keys that change or save the garden do nothing" {
+  var player = Player.paused()
+  screen = player.look().runs()
+  before = player.app
+  for letter in ["o", "v", "l", "r"] {
+    player.press("\x1b" + letter)
+    expect player.look().runs() == screen and player.app.dish.specks == before.dish.specks
+    expect Fs.files.is_empty()
+  }
+
+  player.press("\x1b?")
+  expect player.help_rows().join("") == whole_help
+  player.press("V")
+  expect player.help_rows() == [] and io.list_names(".") == ["garden-1.txt"]
+}
+
+test "a key with no job closes the help and clears the notice, apart from Ctrl and the pad's 5" {
+  (key, closes_help, clears_notice) = each(
+    ("\x01", false, true),       // Ctrl-A
+    ("\x1b[1;5C", false, true),  // Ctrl and the right arrow
+    ("\x1b[E", false, false),    // the number pad's 5, with Num Lock off
+    ("\x1bx", true, true),       // Alt-x
+    ("\x1b[15~", true, true),    // F5
+  )
+
+  var player = Player.paused()
+  start = player.app.cursor
+  player.press("v")
+  player.press(key)
+  expect player.line(23).contains("Saved to") != clears_notice
+  player.press("?")
+  player.press(key)
+  expect player.help_rows().is_empty() == closes_help and player.app.cursor == start
+}
+
+test "the longest line that grows to fill the window can't be saved, and a longer one can" {
+  set_time_limit(120s)
+  (length, specks, notice) = each(
+    (3613, "238,458", "Couldn't save: the layout has over 30,000 squares"),
+    (3614, "10,842", "Saved to /here/line.txt"),
+  )
+
+  io.save("line.txt", ".".repeat(length))
+  var player = Player.opening("line.txt")
+  player.press("v")
+  expect player.line(22).contains("PAUSED  {specks} specks") and player.line(23) == notice
+}
+
+test "a dish that's all salt has no mold until a wipe has made room for g to put some" {
+  io.save("salt.txt", ("#".repeat(40) + "\n").repeat(22))
+  var player = Player.opening("salt.txt")
+  for keys in ["", "g", "w"] {
+    player.press(keys)
+    expect player.line(22).contains("The mold is gone. Press g to regrow, r to start over.")
+  }
+
+  player.press("g")
+  expect player.line(22).contains("PAUSED  27 specks")
+}

@@ -19,11 +19,11 @@ PROGRAM = os.path.abspath(os.environ["PROGRAM"])
 
 @contextlib.contextmanager
 def garden(folder, name, pass_fds=()):
-    """Opens a file at 80 by 24. Gives a function that presses keys and waits for a text."""
+    """Opens a file, or none, at 80 by 24. Gives a function that presses keys and waits for a text."""
     keyboard, terminal = pty.openpty()
     fcntl.ioctl(terminal, termios.TIOCSWINSZ, struct.pack("4H", 24, 80, 0, 0))
     program = subprocess.Popen(
-        [PROGRAM, name],
+        [PROGRAM, name] if name else [PROGRAM],
         cwd=folder,
         stdin=terminal,
         stdout=terminal,
@@ -42,7 +42,7 @@ def garden(folder, name, pass_fds=()):
                 drawn += os.read(keyboard, 1 << 16)
 
     try:
-        press(b"", b"PAUSED")
+        press(b"" if name else b" ", b"PAUSED")
         yield press
     finally:
         program.kill()
@@ -128,3 +128,41 @@ with folder_with_maze() as (top, maze):
     with garden(top, "pipe") as press:
         (top / "pipe").unlink()
         press(b"v", b"Saved to ./garden-2.txt")
+
+README_MAZE = """\
+########################
+#.......#..............#
+#..*....#..............#
+#.......#..............#
+#..o....#..............#
+#.......#.......#......#
+#...............#......#
+#...............#......#
+#...............#...o..#
+#...............#......#
+########################
+"""
+
+# A save keeps the file's mode, and leaves no other file behind.
+with folder_with_maze() as (top, maze):
+    maze.write_text(README_MAZE)
+    maze.chmod(0o600)
+    with garden(top, "maze.txt") as press:
+        press(b"v", b"Saved to")
+    assert len(maze.read_bytes()) == 902 and maze.read_text().count("#") == 76
+    assert maze.stat().st_mode & 0o777 == 0o600 and os.listdir(top) == ["maze.txt"]
+
+# README.md gives the last two as limits. A link with a garden's name can't lead to another kind.
+with folder_with_maze() as (top, maze):
+    (top / "garden-1.txt").symlink_to("maze.txt")
+    refused = subprocess.run([PROGRAM, "garden-1.txt"], cwd=top, capture_output=True, timeout=20)
+    assert refused.returncode == 1
+    # Stet's runtime says why on the line before.
+    assert refused.stderr.splitlines()[1:] == [b"slime: can't open garden-1.txt: access is denied"]
+
+# A garden with no file doesn't find its folder once that's been removed and made again.
+with tempfile.TemporaryDirectory() as top, garden(top, None) as press:
+    os.rmdir(top)
+    os.mkdir(top)
+    press(b"v", b"Couldn't save ./garden-1.txt: no such file or folder")
+    assert os.listdir(top) == []
