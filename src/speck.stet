@@ -1,5 +1,7 @@
-// One speck of mold, and all that it decides.
-part nearness, proofs/speck
+// One speck of mold, and all that it decides. In each step it steers, advances, and then either
+// eats or tires. Left to itself it follows trail and smell, and the four rules that depart from
+// that each have a file in speck/.
+part speck/roaming, speck/homing, speck/loops, speck/fright, nearness, proofs/speck
 
 import random { Rng }
 import ./field { Field }
@@ -7,8 +9,7 @@ import ./grid { Grid, Spot }
 import ./ground { Ground }
 import ./senses { Feeling, Feelings, Heading, Point, Reach, Touch, cell_size }
 
-// A speck sets off to roam once in `roam_interval` steps. Without roamers, the network would keep
-// tightening until it was a single vein.
+// A speck sets off to roam once in `roam_interval` steps.
 pub table Temperament | reach: Reach | feeler_angle: Heading | turn_angle: Heading
     | roam_interval: Int {
   curious  | 11 * cell_size / 2 | 16 | 28 | 250
@@ -23,53 +24,38 @@ pub fn Temperament.next(self) -> Temperament {
 const wobble = 3
 const half_turn = 128
 
-// A cell with this many specks turns away hungry ones, which keeps the mold from piling into a dot.
-// One that's fresh from a meal pushes through, but leaves no trail there.
-const full_cell = 4
-
 const faint_trail = 256
 
-// A speck has all of this when it eats, or more after a detour, and loses half in about 80 steps.
+// A speck has all of this when it eats, or more if it's homing.
 const full_vigor = 1536
-const homing_vigor = 2304
 type Vigor = Int where 0 <= it <= homing_vigor
+
+// It keeps this many 256ths of its vigor in each step, and so loses half in about 80 steps.
+const vigor_kept = 254
+
+// A cell with this many specks turns away hungry ones, which keeps the mold from piling into a dot.
+// One that's fresh enough from a meal pushes through, but leaves no trail there.
+const full_cell = 4
+const pushing_vigor = full_vigor / 4
 
 // The most trail that a speck leaves in a step.
 pub const strongest_trail = faint_trail + homing_vigor
-
-// A speck has come by a detour if it's gone this many steps without a meal, and remembers salt.
-const long_way = 120
-const salt_memory = 1000
-
-// Such a speck is homing for this many steps, and turns gently, so that it's less easily led off
-// into a loop.
-const homing_steps = 400
-const homing_turn = 19
-
-// One that's back at its last flake after this many steps has gone around a loop.
-const shortest_loop = 36
-
-// It then leaves no trail for this many steps. Much longer, and calm mold can stall in a maze.
-const steps_after_loop = 15
-
-// Salt startles a starving speck, which turns most of the way around and flees. Otherwise veins
-// would catch on scattered grains and gather there. One that has just felt salt is used to it, so
-// it leaves a strewn part more easily than it came, and a dish that's strewn all over has veins.
-const starving_steps = 1200
-const used_to_salt_steps = 100
-const startled_turn = 104
-const fleeing_steps = 30
 
 pub type Speck {
   pub readonly at: Point,
   heading: Heading,
   vigor: Vigor = 0,
   last_meal: Spot? = none,
-  since_meal: Size = 0,  // This and `since_salt` count steps.
+
+  // These count up, in steps.
+  since_meal: Size = 0,
   since_salt: Size = salt_memory,
-  roaming: Size = 0,      // It ignores trail and smell for this many more steps.
-  discouraged: Size = 0,  // It leaves no trail for this many more steps.
-  homing: Size = 0,       // It neither tires nor sets off to roam for this many more steps.
+
+  // These count down the steps that each rule has left to run.
+  roaming: Size = 0,
+  homing: Size = 0,
+  discouraged: Size = 0,  // by a loop
+  fleeing: Size = 0,
 }
 
 // Returns a speck somewhere on the square, facing any way.
@@ -90,37 +76,7 @@ fn any_heading(edit rng: Rng) -> Heading { Heading(rng.below(256)) }
 // Returns a turn of up to `angle` to either side.
 fn any_turn(angle: Int, edit rng: Rng) -> Heading { u8.wrap(rng.between(-angle, angle)) }
 
-// Returns whether the speck is still within smelling distance of its last meal.
-fn Speck.is_near_last_meal(self) -> Bool {
-  here = @at.square()
-  @last_meal is some(meal) and max((here.x - meal.x).abs(), (here.y - meal.y).abs()) <= 4
-}
-
-fn Speck.feel(self, touch: Touch, trail: Field, smell: Field) -> Feeling {
-  match touch {
-    :salt => :salt
-    :cell(cell) if @roaming == 0 => {
-      // The flake that it has come from is less tempting, or it would only circle that one.
-      by_smell = if @is_near_last_meal() { smell.at(cell) / 4 } else { smell.at(cell) }
-      :lure(Int(trail.at(cell)) + by_smell)
-    }
-    :cell(_) | :rim => :lure(0)
-  }
-}
-
-fn Speck.start_roaming(edit self, edit rng: Rng) { @roaming = rng.between(10, 30) }
-
-// The speck has come to salt or the rim. It leaves the trail to look for a way around, and stops
-// marking the way here as a way to food.
-fn Speck.give_up_route(edit self, edit rng: Rng) {
-  @vigor = 0
-  @homing = 0
-  @start_roaming(edit rng)
-}
-
-fn Speck.is_shy_of_salt(self) -> Bool {
-  @since_meal >= starving_steps and @since_salt >= used_to_salt_steps
-}
+fn Speck.turn_back(edit self) { @heading +%= half_turn }
 
 // `side` is -1 for the left feeler, 0 for the one ahead and 1 for the right.
 spec fn Speck.feels_salt(self, ground: Ground, mood: Temperament, side: Int) -> Bool {
@@ -147,12 +103,20 @@ pub fn Speck.steer(
   // Whatever the trail, the smell and chance, it turns away from salt that's on just one side, and
   // turns aside from salt that's ahead.
   spec is_left_salted = (old self).feels_salt(ground, mood, -1)
+  spec is_ahead_salted = (old self).feels_salt(ground, mood, 0)
   spec is_right_salted = (old self).feels_salt(ground, mood, 1)
-  spec is_shy = (old self).is_shy_of_salt()
-  claim if is_left_salted and not is_right_salted { is_right_turn(old @heading, @heading, is_shy) }
-  claim if is_right_salted and not is_left_salted { is_right_turn(@heading, old @heading, is_shy) }
-  claim if (old self).feels_salt(ground, mood, 0) {
-    is_right_turn(old @heading, @heading, is_shy) or is_right_turn(@heading, old @heading, is_shy)
+  spec is_startled = (old self).is_startled(is_left_salted or is_ahead_salted or is_right_salted)
+  claim if is_left_salted and not is_right_salted {
+    is_right_turn(old @heading, @heading, is_startled)
+  }
+
+  claim if is_right_salted and not is_left_salted {
+    is_right_turn(@heading, old @heading, is_startled)
+  }
+
+  claim if is_ahead_salted {
+    is_right_turn(old @heading, @heading, is_startled)
+      or is_right_turn(@heading, old @heading, is_startled)
   }
 
   @turn(mood, @sense(mood, ground, trail, smell), edit rng)
@@ -174,39 +138,62 @@ fn Speck.sense(self, mood: Temperament, ground: Ground, trail: Field, smell: Fie
   Sensed { feelings, is_blocked: ahead is :salt | :rim }
 }
 
-fn Speck.turn(edit self, mood: Temperament, sensed: Sensed, edit rng: Rng) {
-  feelings = sensed.feelings
-  is_startled = feelings.has_salt() and @is_shy_of_salt()
-  angle: Heading = if is_startled {
+fn Speck.feel(self, touch: Touch, trail: Field, smell: Field) -> Feeling {
+  match touch {
+    :salt => :salt
+    :cell(cell) if not @is_roaming() => :lure(Int(trail.at(cell)) + @lure_of_smell(smell.at(cell)))
+    :cell(_) | :rim => :lure(0)
+  }
+}
+
+// What a speck does about what it has sensed, besides turning.
+type Reaction = flee | give_up_route | veer_off | carry_on | roam_by_chance
+
+// More than one may apply, and the first wins.
+fn Speck.reaction_to(self, sensed: Sensed) -> Reaction {
+  // Fright comes first, or a speck that met a grain head on would leave its trail beside it.
+  if @is_startled(sensed.feelings.has_salt()) { return :flee }
+
+  // What's in the way comes next. It starts a new roam, even in a speck that's roaming already.
+  if sensed.is_blocked and not @is_homing() { return :give_up_route }
+
+  // A homing speck keeps its vigor, but still veers off, which draws the vein back from the salt.
+  if sensed.feelings.ahead is :salt { return :veer_off }
+
+  // Chance comes last, and never near salt, where its swerve could undo the turn away.
+  if @is_roaming() or @is_homing() or sensed.feelings.has_salt() { return :carry_on }
+  :roam_by_chance
+}
+
+fn Speck.turn_angle(self, mood: Temperament, reaction: Reaction) -> Heading {
+  if reaction is :flee {
     startled_turn
-  } else if @homing > 0 {
+  } else if @is_homing() {
     homing_turn
   } else {
     mood.turn_angle
   }
+}
 
-  match feelings.choose_turn(rng.below(2) == 0) {
+fn Speck.turn(edit self, mood: Temperament, sensed: Sensed, edit rng: Rng) {
+  reaction = @reaction_to(sensed)
+  angle = @turn_angle(mood, reaction)
+  match sensed.feelings.choose_turn(rng.below(2) == 0) {
     :left => @heading -%= angle
     :straight => {}
     :right => @heading +%= angle
   }
 
   @heading +%= any_turn(wobble, edit rng)
-  @since_salt = if feelings.has_salt() { 0 } else { @since_salt + 1 }
-  if @discouraged > 0 { @discouraged -= 1 }
-  if is_startled {
-    @roaming = fleeing_steps
-    @discouraged = fleeing_steps
-  } else if sensed.is_blocked and @homing == 0 {
-    @give_up_route(edit rng)
-  } else if feelings.ahead is :salt {
-    // A homing speck keeps its vigor, but still veers off, which draws the vein back from the salt.
-    @start_roaming(edit rng)
-  } else if @roaming > 0 {
-    @roaming -= 1
-  } else if @homing == 0 and not feelings.has_salt() and rng.below(mood.roam_interval) == 0 {
-    @start_roaming(edit rng)
-    @heading +%= any_turn(60, edit rng)
+
+  // The step is counted first, so that whatever the reaction starts gets its full time.
+  @count_step(sensed.feelings.has_salt())
+  match reaction {
+    :flee => @flee()
+    :give_up_route => @give_up_route(edit rng)
+    :veer_off => @start_roaming(edit rng)
+    :carry_on => {}
+    :roam_by_chance => @roam_by_chance(mood, edit rng)
   }
 }
 
@@ -230,7 +217,7 @@ pub fn Speck.advance(edit self, ground: Ground, edit crowd: Grid<i32>, edit rng:
 
   (from, to) = (@at.cell(), next.cell())
   has_room = to == from or crowd.at(to) < full_cell
-  if not has_room and @vigor < full_vigor / 4 {
+  if not has_room and @vigor < pushing_vigor {
     @heading = any_heading(edit rng)
     return false
   }
@@ -241,34 +228,42 @@ pub fn Speck.advance(edit self, ground: Ground, edit crowd: Grid<i32>, edit rng:
   has_room
 }
 
-// At a new flake, the speck perks up and turns back the way it came, so it shuttles between flakes.
-// After a detour it's homing too, or it would tire before it had marked the way back. A loop that
-// only returns to the same flake earns it nothing, and it turns back in place of going around
-// again.
 pub fn Speck.eat(edit self) {
-  if not @is_near_last_meal() {
-    is_detour = @since_meal > long_way and @since_salt < salt_memory
-    @vigor = if is_detour { homing_vigor } else { full_vigor }
-    @homing = if is_detour { homing_steps } else { 0 }
-    @discouraged = 0
-    @heading +%= half_turn
-  } else if @since_meal >= shortest_loop {
-    if @homing == 0 { @discouraged = steps_after_loop }
-    @heading +%= half_turn
-  }
-
+  if @is_near_last_meal() { @return_to_same_flake() } else { @reach_new_flake() }
+  @stop_fleeing()
   @last_meal = @at.square()
   @since_meal = 0
 }
 
+// The speck perks up and turns back the way it came, so it shuttles between flakes.
+fn Speck.reach_new_flake(edit self) {
+  @turn_back()
+  @discouraged = 0
+  if @has_come_by_detour() {
+    @start_homing()
+  } else {
+    @stop_homing()
+    @vigor = full_vigor
+  }
+}
+
+// A speck keeps time in two ways. These counters run in every step.
+fn Speck.count_step(edit self, feels_salt: Bool) {
+  @since_salt = if feels_salt { 0 } else { @since_salt + 1 }
+  if @is_roaming() { @roaming -= 1 }
+  if @is_discouraged() { @discouraged -= 1 }
+  if @is_fleeing() { @fleeing -= 1 }
+}
+
+// These run only in a step with no meal, so they stand still while the speck crosses a flake.
 pub fn Speck.tire(edit self) {
   @since_meal += 1
-  if @homing > 0 { @homing -= 1 } else { @vigor = @vigor * 127 / 128 }
+  if @is_homing() { @homing -= 1 } else { @vigor = @vigor * vigor_kept / 256 }
 }
 
 // Returns how much trail the speck leaves in a step. It leaves up to ten times as much after a
 // meal, which is all that makes a route between flakes outgrow one that leads nowhere.
 pub fn Speck.trail_left(self) -> u16 {
-  if @discouraged > 0 { return 0 }
-  u16(faint_trail + if @roaming > 0 { @vigor / 4 } else { @vigor })
+  if @is_discouraged() or @is_fleeing() { return 0 }
+  u16(faint_trail + @vigor_for_trail())
 }

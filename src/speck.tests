@@ -103,6 +103,22 @@ test "salt startles a starving speck, unless it's used to salt" {
   expect speck.trail_left() == faint_trail
 }
 
+test "a meal ends a flight, and only a loop keeps the speck from leaving trail after it" {
+  is_same_flake = each(false, true)
+  var salted = floor, speck = facing_right(), rng = random.new(1)
+  salted.set_salt(Spot { x: 3, y: 2 }, true)
+  if is_same_flake { speck.last_meal = speck.at.square() }
+  speck.since_meal = starving_steps
+  speck.steer(:curious, salted, nothing, nothing, edit rng)
+  expect speck.trail_left() == 0
+
+  speck.eat()
+  for step in 0..fleeing_steps {
+    expect (speck.trail_left() == 0) == (is_same_flake and step < steps_after_loop)
+    speck.steer(:curious, floor, nothing, nothing, edit rng)
+  }
+}
+
 // Returns the place that's this far from `from`. It doesn't use the table that specks do.
 fn point_toward(from: Point, heading: Int, distance: Int) -> Point {
   angle = tau * F64(heading) / 256.0
