@@ -4,51 +4,18 @@
 import cores
 import random
 import /src/dish { Dish }
-import /src/field
-import /src/grid { Grid, Spot }
+import /src/grid { Spot }
 import /src/speck { Temperament }
+import /src/tests/measures { links_for_a_minute, run, trail_on }
+import /src/tests/squares { squares_of }
 
 const steps_per_second = 40
 const seeds: List<Int> = List.filled_by(10, seed => seed)
-
-fn run(edit dish: Dish, steps: Int) {
-  for _ in 0..steps { dish.step() }
-}
 
 fn bare_dish(mood: Temperament, seed: Int) -> Dish {
   var dish = Dish.new(40, 22, seed)
   dish.temperament = mood
   dish
-}
-
-fn trail_on(dish: Dish, square: Spot) -> Int {
-  corner = field.first_cell_of(square)
-  var total = 0
-  for i in 0..16 { total += dish.trail.at(corner.moved(i % 4, i / 4)) }
-  total / 16
-}
-
-// Runs for ten seconds, and returns whether a vein joined two squares, as src/dish.tests measures
-// it.
-fn stays_linked(edit dish: Dish, from: Spot, to: Spot) -> Bool {
-  var totals: Grid<Int> = grid.filled(40, 22, 0)
-  for _ in 0..20 {
-    run(edit dish, steps_per_second / 2)
-    totals = grid.made_by(40, 22, it => totals.at(it) + trail_on(dish, it))
-  }
-
-  var seen = Set.of([from]), waiting: List<Spot> = [from]
-  while waiting.pop() is some(square) {
-    for i in 0..9 {
-      next = square.moved(i % 3 - 1, i / 3 - 1)
-      if dish.ground.can_pass(square, next) and totals.at(next) / 20 > 900 and not seen.has(next) {
-        seen.add(next)
-        waiting.push(next)
-      }
-    }
-  }
-
-  seen.has(to)
 }
 
 // Returns whether the flakes were linked in each ten seconds of the minute after a cut.
@@ -59,7 +26,7 @@ fn links_through_far_gap(mood: Temperament, is_upside_down: Bool, seed: Int) -> 
   for flake in [west, east] { dish.drop_oat(flake) }
   run(edit dish, 20 * steps_per_second)
   for y in wall_top..wall_top + 18 { dish.pour_salt(Spot { x: 20, y }) }
-  List.filled_by(6, _ => stays_linked(edit dish, west, east))
+  links_for_a_minute(edit dish, west, east)
 }
 
 fn finds_far_gap(mood: Temperament, is_upside_down: Bool) -> Bool {
@@ -79,7 +46,7 @@ data Halves { specks: [Int; 2], brightness: [Int; 2] }
 // Salts the right half, in rows or at random, and watches the second minute.
 fn halves_with_grains(mood: Temperament, is_in_rows: Bool, seed: Int) -> Halves {
   var dish = bare_dish(mood, seed), rng = random.new(seed)
-  squares = List.filled_by(40 * 22, i => Spot { x: i % 40, y: i / 40 })
+  squares = squares_of(dish.ground)
   var right = squares.filter(it => it.x >= 20)
   rng.shuffle(edit right)
   if is_in_rows { right.retain(it => it.x % 3 == 0 and it.y % 3 == 0) } else { right.truncate(20) }

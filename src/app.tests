@@ -1,6 +1,7 @@
 import ./field
 import ./ground { Ground }
 import ./pens { Pens }
+import ./tests/squares { open_squares_of, squares_of }
 
 const small = Room { width: 9, height: 7 }
 
@@ -83,15 +84,15 @@ test "a paused dish changes only around the cursor" (actions: List<Action>) {
     (before, from) = (app.dish, app.cursor)
     app.apply(action)
     app.tick()
-    for y in 0..small.height {
-      for x in 0..small.width {
-        square = Spot { x, y }
-        if is_between(x, from.x, app.cursor.x) and is_between(y, from.y, app.cursor.y) { continue }
-        cell = field.first_cell_of(square)
-        expect app.dish.ground.is_open(square) == before.ground.is_open(square)
-        expect app.dish.oats.at(square) == before.oats.at(square)
-        expect app.dish.trail.at(cell) == before.trail.at(cell)
+    for square in squares_of(before.ground) {
+      if is_between(square.x, from.x, app.cursor.x) and is_between(square.y, from.y, app.cursor.y) {
+        continue
       }
+
+      cell = field.first_cell_of(square)
+      expect app.dish.ground.is_open(square) == before.ground.is_open(square)
+      expect app.dish.oats.at(square) == before.oats.at(square)
+      expect app.dish.trail.at(cell) == before.trail.at(cell)
     }
   }
 }
@@ -122,7 +123,7 @@ test "no key but a wipe or a new start, and no resizing, joins the two sides of 
 ) {
   // The line runs from the right rim to the bottom one, which are those that move.
   var app = after([:move_far(1, 0), :toggle_line, :move_far(-1, 1), :toggle_line])
-  sides = app.open_squares().map(square => (square, square.x + square.y > 11))
+  sides = open_squares_of(app.dish.ground).map(square => (square, square.x + square.y > 11))
   for event in events.first_items(20) {
     match event {
       :act(:wipe | :start_over) => continue
@@ -140,13 +141,6 @@ test "no key but a wipe or a new start, and no resizing, joins the two sides of 
   }
 }
 
-fn App.open_squares(self) -> List<Spot> {
-  width = @dish.ground.width()
-  List
-    .filled_by(width * @dish.ground.height(), i => Spot { x: i % width, y: i / width })
-    .filter(square => @dish.ground.is_open(square))
-}
-
 test "growing again keeps the layout, and puts specks around the starts or else everywhere" (
   actions: List<Action>,
 ) {
@@ -156,8 +150,13 @@ test "growing again keeps the layout, and puts specks around the starts or else 
   app.apply(:grow_again)
   expect app.dish.layout() == before
 
-  starts = app.open_squares().filter(square => before.at(square) is :start)
-  var seeded = if starts.is_empty() { Set.of(app.open_squares()) } else { Set<Spot>() }
+  starts = open_squares_of(app.dish.ground).filter(square => before.at(square) is :start)
+  var seeded = if starts.is_empty() {
+    Set.of(open_squares_of(app.dish.ground))
+  } else {
+    Set<Spot>()
+  }
+
   for start in starts {
     // A patch is the pen that its start would be in, if all that's farther off were salt.
     fenced = Ground.with_salt(grid.made_by(small.width, small.height, it => {
@@ -165,7 +164,7 @@ test "growing again keeps the layout, and puts specks around the starts or else 
     }))
 
     pens = Pens(fenced)
-    seeded.extend(app.open_squares().filter(it => {
+    seeded.extend(open_squares_of(app.dish.ground).filter(it => {
       fenced.is_open(it) and pens.number_at(it) == pens.number_at(start)
     }))
   }

@@ -1,37 +1,17 @@
 import ./arrangement { Arrangement }
-
-fn Dish.run(edit self, steps: Int) {
-  for _ in 0..steps { @step() }
+import ./tests/measures {
+  busiest, is_dark, is_linked, links_for_a_minute, run, specks_where, traffic_over, trail_on,
+  veins_of,
 }
-
-fn Dish.squares(self) -> List<Spot> {
-  List.filled_by(@ground.width() * @ground.height(), i => {
-    Spot { x: i % @ground.width(), y: i / @ground.width() }
-  })
-}
-
-// Returns the average trail on a square.
-fn Dish.trail_on(self, square: Spot) -> Int {
-  corner = field.first_cell_of(square)
-  var total = 0
-  for i in 0..16 { total += @trail.at(corner.moved(i % 4, i / 4)) }
-  total / 16
-}
-
-// A vein has over twice the trail that hungry specks would leave if they were spread evenly.
-fn Dish.veins(self) -> Set<Spot> { Set.of(@squares().filter(square => @trail_on(square) > 900)) }
-
-fn Dish.specks_where(self, is_counted: fn(Spot) -> Bool) -> Int {
-  @specks.count(speck => is_counted(speck.at.square()))
-}
+import ./tests/squares { column, open_squares_of, squares_of }
 
 test "the haze gathers into veins within moments" {
   var dish = Dish.new(40, 22, 1)
   expect dish.specks.size == 2640
-  dish.run(15)
-  expect dish.veins().size < 10
-  dish.run(105)
-  expect dish.veins().size > 80
+  run(edit dish, 15)
+  expect veins_of(dish).size < 10
+  run(edit dish, 105)
+  expect veins_of(dish).size > 80
 }
 
 test "each side of a diagonal line keeps its own specks" {
@@ -42,7 +22,7 @@ test "each side of a diagonal line keeps its own specks" {
   expect above.size == 36 * 3 and dish.specks.size == 72 * 3
   for _ in 0..300 {
     dish.step()
-    expect dish.specks_where(square => square.y < 4 + slope * (square.x - 4)) == above.size
+    expect specks_where(dish, square => square.y < 4 + slope * (square.x - 4)) == above.size
   }
 }
 
@@ -87,8 +67,8 @@ test "a flake across a crooked line adds nothing to the smell of one on this sid
   alone.drop_oat(Spot { x: line[1] - 1, y: 1 })
   var paired = copy alone
   paired.drop_oat(Spot { x: line[4] + 1, y: 4 })
-  alone.run(40)
-  paired.run(40)
+  run(edit alone, 40)
+  run(edit paired, 40)
   expect alone.smell != paired.smell
   for y, row in alone.smell.levels.rows {
     end = line[y / field.square_size] * field.square_size
@@ -102,10 +82,10 @@ test "the squares beside a line of salt get less than half their share of specks
     var dish = Dish.new(21, 14, seed)
     dish.temperament = mood
     for y in 0..14 { dish.pour_salt(Spot { x: 10, y }) }
-    dish.run(40)
+    run(edit dish, 40)
     for _ in 0..20 {
-      dish.run(10)
-      total += dish.specks_where(it => it.x == 9 or it.x == 11)
+      run(edit dish, 10)
+      total += specks_where(dish, it => it.x == 9 or it.x == 11)
     }
   }
 
@@ -114,20 +94,21 @@ test "the squares beside a line of salt get less than half their share of specks
 
 // Runs the dish, and looks at it every 400 steps.
 fn Dish.expect_to_stay_lively(edit self, looks: Int) {
-  open = @squares().filter(square => @ground.is_open(square))
+  open = open_squares_of(@ground)
   area = open.size
   for _ in 0..looks {
-    (before, places) = (@veins(), @specks.map(speck => speck.at.square()))
-    @run(400)
-    veins = @veins()
+    (before, places) = (veins_of(self), @specks.map(speck => speck.at.square()))
+    run(edit self, 400)
+    veins = veins_of(self)
 
     // It hasn't washed out, since at least half of the dish is dark.
-    expect open.count(square => @trail_on(square) < 450) >= area / 2
+    expect open.count(square => is_dark(self, square)) >= area / 2
 
     // It hasn't shrunk, since there are veins, and no patch of 5 by 5 has a third of the specks.
     expect veins.size >= area / 20
-    expect @squares().all(middle => {
-      in_patch = @specks_where(it => (it.x - middle.x).abs() <= 2 and (it.y - middle.y).abs() <= 2)
+    expect squares_of(@ground).all(middle => {
+      in_patch =
+        specks_where(self, it => (it.x - middle.x).abs() <= 2 and (it.y - middle.y).abs() <= 2)
       in_patch < @specks.size / 3
     })
 
@@ -161,7 +142,7 @@ test "the dish stays lively after its last flake is eaten" {
   set_time_limit(120s)
   var dish = Dish.new(40, 22, 1)
   for (x, y) in [(8, 5), (30, 7), (18, 16)] { dish.oats.set(Spot { x, y }, 2000) }
-  dish.run(800)
+  run(edit dish, 800)
   expect dish.flake_count() == 0
   dish.expect_to_stay_lively(3)
 }
@@ -204,8 +185,8 @@ test "a dish that's split by a diagonal line and strewn with salt stays lively, 
   set_time_limit(120s)
   var dish = shaped_for(each(Temperament.all), 40), rng = random.new(40)
   (width, height) = (dish.ground.width(), dish.ground.height())
-  dish.run(100)
-  for square in dish.squares() {
+  run(edit dish, 100)
+  for square in squares_of(dish.ground) {
     if square.x - width / 2 == square.y - height / 2 or rng.below(30) == 0 {
       dish.pour_salt(square)
     }
@@ -232,69 +213,36 @@ fn with_flakes(flakes: [Spot]) -> Dish {
   dish
 }
 
-// Returns the trail on each square, averaged over this many more steps, so that only routes that
-// last stand out.
-fn Dish.traffic(edit self, steps: Int) -> Grid<Int> {
-  var totals = grid.filled(@ground.width(), @ground.height(), 0)
-  for _ in 0..20 {
-    @run(steps / 20)
-    totals = grid.made_by(totals.width, totals.height(), it => totals.at(it) + @trail_on(it))
-  }
-
-  grid.made_by(totals.width, totals.height(), it => totals.at(it) / 20)
-}
-
-// Returns whether an unbroken vein joins two squares, without slipping through a diagonal line.
-fn Dish.is_linked(self, traffic: Grid<Int>, from: Spot, to: Spot) -> Bool {
-  var seen = Set.of([from]), waiting: List<Spot> = [from]
-  while waiting.pop() is some(square) {
-    for i in 0..9 {
-      next = square.moved(i % 3 - 1, i / 3 - 1)
-      if @ground.can_pass(square, next) and traffic.at(next) > 900 and not seen.has(next) {
-        seen.add(next)
-        waiting.push(next)
-      }
-    }
-  }
-
-  seen.has(to)
-}
-
-// Returns the traffic on the busiest square of a stretch of one column.
-fn busiest(traffic: Grid<Int>, x: Int, top: Int, bottom: Int) -> Int {
-  var most = 0
-  for y in top..=bottom { most = max(most, traffic.at(Spot { x, y })) }
-  most
-}
-
 test "an artery grows between two flakes, wherever they are, and the rest stays thin" {
   set_time_limit(120s)
   (fed, idle) = each((5, 16), (16, 5))
   (west, east) = (Spot { x: 11, y: fed }, Spot { x: 28, y: fed })
   var dish = with_flakes([west, east])
-  dish.run(400)
-  traffic = dish.traffic(400)
-  expect dish.is_linked(traffic, west, east)
-  expect busiest(traffic, 20, fed - 3, fed + 3) > 2 * busiest(traffic, 20, idle - 3, idle + 3)
+  run(edit dish, 400)
+  traffic = traffic_over(edit dish, 400)
+  expect is_linked(dish, traffic, west, east)
+  expect busiest(traffic, column(20, fed - 3, fed + 3))
+    > 2 * busiest(traffic, column(20, idle - 3, idle + 3))
 }
 
 // Returns the traffic past either end of the next test's line of salt.
 fn detour(traffic: Grid<Int>) -> Int {
-  max(busiest(traffic, 20, 0, 5), busiest(traffic, 20, 17, 21))
+  max(busiest(traffic, column(20, 0, 5)), busiest(traffic, column(20, 17, 21)))
 }
 
 test "an artery that's cut by salt finds a way around" {
   set_time_limit(120s)
   (west, east) = (Spot { x: 10, y: 11 }, Spot { x: 29, y: 11 })
   var dish = with_flakes([west, east])
-  dish.run(800)  // Until about now, rival routes are still competing.
-  before = dish.traffic(400)
-  expect dish.is_linked(before, west, east) and busiest(before, 20, 6, 16) > 2 * detour(before)
+  run(edit dish, 800)  // Until about now, rival routes are still competing.
+  before = traffic_over(edit dish, 400)
+  expect is_linked(dish, before, west, east)
+    and busiest(before, column(20, 6, 16)) > 2 * detour(before)
 
   for y in 6..=16 { dish.pour_salt(Spot { x: 20, y }) }
-  dish.run(400)
-  after = dish.traffic(400)
-  expect dish.is_linked(after, west, east) and detour(after) > 2 * detour(before)
+  run(edit dish, 400)
+  after = traffic_over(edit dish, 400)
+  expect is_linked(dish, after, west, east) and detour(after) > 2 * detour(before)
 }
 
 // Returns the square that's this far along a dish's longer side from its middle, and this far
@@ -308,11 +256,9 @@ fn Dish.from_middle(self, along: Int, across: Int) -> Spot {
   }
 }
 
-// Returns the traffic on the busiest square of a stretch that goes across the dish's middle.
-fn Dish.busiest_across(self, traffic: Grid<Int>, first: Int, last: Int) -> Int {
-  var most = 0
-  for across in first..=last { most = max(most, traffic.at(@from_middle(0, across))) }
-  most
+// Returns a stretch of the line that goes across the dish's middle.
+fn Dish.across_middle(self, first: Int, last: Int) -> List<Spot> {
+  List.filled_by(last - first + 1, i => @from_middle(0, first + i))
 }
 
 test "in every mood, an artery finds a way around a diagonal cut" {
@@ -320,14 +266,14 @@ test "in every mood, an artery finds a way around a diagonal cut" {
   var dish = shaped_for(each(Temperament.all), 60)
   (start, end) = (dish.from_middle(-9, 0), dish.from_middle(9, 0))
   for flake in [start, end] { dish.drop_oat(flake) }
-  dish.run(800)
-  before = dish.traffic(400)
-  expect dish.is_linked(before, start, end)
+  run(edit dish, 800)
+  before = traffic_over(edit dish, 400)
+  expect is_linked(dish, before, start, end)
 
   for i in -4..=4 { dish.pour_salt(dish.from_middle(i, i)) }
-  dish.run(600)
-  after = dish.traffic(400)
-  expect dish.is_linked(after, start, end)
+  run(edit dish, 600)
+  after = traffic_over(edit dish, 400)
+  expect is_linked(dish, after, start, end)
 }
 
 test "in every mood, an artery that's walled off finds a gap of four squares" {
@@ -335,16 +281,16 @@ test "in every mood, an artery that's walled off finds a gap of four squares" {
   var dish = shaped_for(each(Temperament.all), 90)
   (start, end) = (dish.from_middle(-9, 0), dish.from_middle(9, 0))
   for flake in [start, end] { dish.drop_oat(flake) }
-  dish.run(400)
+  run(edit dish, 400)
 
   for across in -13..=13 {
     square = dish.from_middle(0, across)
     if dish.ground.has(square) and across is not 3..=6 { dish.pour_salt(square) }
   }
 
-  dish.run(1200)
-  after = dish.traffic(400)
-  expect dish.is_linked(after, start, end)
+  run(edit dish, 1200)
+  after = traffic_over(edit dish, 400)
+  expect is_linked(dish, after, start, end)
 }
 
 test "in every mood, the artery follows the food, and its old route fades" {
@@ -353,11 +299,11 @@ test "in every mood, the artery follows the food, and its old route fades" {
   for side in [-1, 1] {
     (start, end) = (dish.from_middle(-8, 5 * side), dish.from_middle(8, 5 * side))
     for flake in [start, end] { dish.drop_oat(flake) }
-    dish.run(800)
-    traffic = dish.traffic(400)
-    fed = dish.busiest_across(traffic, 5 * side - 2, 5 * side + 2)
-    idle = dish.busiest_across(traffic, -5 * side - 2, -5 * side + 2)
-    expect dish.is_linked(traffic, start, end) and fed > 2 * idle
+    run(edit dish, 800)
+    traffic = traffic_over(edit dish, 400)
+    fed = busiest(traffic, dish.across_middle(5 * side - 2, 5 * side + 2))
+    idle = busiest(traffic, dish.across_middle(-5 * side - 2, -5 * side + 2))
+    expect is_linked(dish, traffic, start, end) and fed > 2 * idle
     for flake in [start, end] { dish.wipe(flake) }
   }
 }
@@ -366,10 +312,10 @@ test "in every mood, veins wind through the maze to link all of its flakes" {
   set_time_limit(120s)
   var dish = shaped_for(each(Temperament.all), 80), rng = random.new(80)
   Arrangement.maze.lay_out(edit dish, edit rng)
-  flakes = dish.squares().filter(square => dish.oats.at(square) > 0)
-  dish.run(800)
-  traffic = dish.traffic(400)
-  expect flakes.all(flake => dish.is_linked(traffic, flakes[0], flake))
+  flakes = squares_of(dish.ground).filter(square => dish.oats.at(square) > 0)
+  run(edit dish, 800)
+  traffic = traffic_over(edit dish, 400)
+  expect flakes.all(flake => is_linked(dish, traffic, flakes[0], flake))
 }
 
 test "a flake is eaten away, unless a ring of salt protects it" {
@@ -378,9 +324,9 @@ test "a flake is eaten away, unless a ring of salt protects it" {
   dish.wipe(ringed)
   for (x, y) in [(1, 2), (2, 1), (3, 2), (2, 3)] { dish.pour_salt(Spot { x, y }) }
   for flake in [bare, ringed] { dish.oats.set(flake, 500) }
-  dish.run(300)
+  run(edit dish, 300)
   expect dish.oats.at(bare) == 0 and dish.oats.at(ringed) == 500
-  expect dish.trail_on(ringed) == 0
+  expect trail_on(dish, ringed) == 0
 }
 
 test "salt buries a flake, but a flake can't break a line of salt" {
@@ -396,29 +342,29 @@ test "wiping a square leaves nothing on it" {
   var dish = Dish.new(5, 5, 1)
   dish.drop_oat(flake)
   dish.pour_salt(grain)
-  dish.run(50)
-  expect dish.trail_on(flake) > 0 and dish.specks_where(it => it == flake) > 0
+  run(edit dish, 50)
+  expect trail_on(dish, flake) > 0 and specks_where(dish, it => it == flake) > 0
   dish.wipe(flake)
   dish.wipe(grain)
-  expect dish.trail_on(flake) == 0 and dish.specks_where(it => it == flake) == 0
+  expect trail_on(dish, flake) == 0 and specks_where(dish, it => it == flake) == 0
   expect dish.oats.at(flake) == 0 and dish.smell.at(field.first_cell_of(flake)) == 0
   expect dish.ground.is_open(grain)
 }
 
 test "wiped mold grows back, but only through a gap in the salt" {
   var dish = Dish.new(13, 13, 1)
-  for square in dish.squares() {
+  for square in squares_of(dish.ground) {
     if square.x == square.y { dish.pour_salt(square) }
     if square.x > square.y { dish.wipe(square) }
   }
 
-  dish.run(400)
-  expect dish.specks.size == 3 * 13 * 12 / 2 and dish.specks_where(it => it.x > it.y) == 0
-  expect dish.squares().all(it => it.x < it.y or dish.trail_on(it) == 0)
+  run(edit dish, 400)
+  expect dish.specks.size == 3 * 13 * 12 / 2 and specks_where(dish, it => it.x > it.y) == 0
+  expect squares_of(dish.ground).all(it => it.x < it.y or trail_on(dish, it) == 0)
 
   dish.wipe(Spot { x: 6, y: 6 })
-  dish.run(400)
-  expect dish.specks_where(it => it.x > it.y) > 20 and dish.specks.size == 3 * (13 * 12 + 1)
+  run(edit dish, 400)
+  expect specks_where(dish, it => it.x > it.y) > 20 and dish.specks.size == 3 * (13 * 12 + 1)
 }
 
 // Returns a dish whose top left 10 by 10 squares are penned in.
@@ -438,16 +384,16 @@ test "a pen doesn't wash out when there's room for more mold outside it" {
   set_time_limit(120s)
   var dish = with_corner_pen()
   is_rest_wiped = each(false, true)
-  for square in dish.squares() {
+  for square in squares_of(dish.ground) {
     if is_rest_wiped and dish.ground.is_open(square) and not is_in_corner(square) {
       dish.wipe(square)
     }
   }
 
   dish.grow_to(40, 22)
-  dish.run(600)
-  expect dish.squares().count(it => is_in_corner(it) and dish.trail_on(it) < 450) >= 50
-  expect dish.specks_where(it => is_in_corner(it)) == 300
+  run(edit dish, 600)
+  expect squares_of(dish.ground).count(it => is_in_corner(it) and is_dark(dish, it)) >= 50
+  expect specks_where(dish, it => is_in_corner(it)) == 300
   expect dish.specks.size == if is_rest_wiped { 300 } else { 3 * (40 * 22 - 20) }
 }
 
@@ -455,8 +401,9 @@ test "specks grow back on the side of the line that lost them" {
   var dish = with_corner_pen()
   first = each(2, 12)
   for i in 0..25 { dish.wipe(Spot { x: first + i % 5, y: 2 + i / 5 }) }
-  dish.run(100)
-  expect dish.specks_where(it => is_in_corner(it)) == 300 and dish.specks.size == 3 * (20 * 14 - 20)
+  run(edit dish, 100)
+  expect specks_where(dish, it => is_in_corner(it)) == 300
+    and dish.specks.size == 3 * (20 * 14 - 20)
 }
 
 // A vein may carry any number of specks into a box for a while, so these tests count births.
@@ -469,7 +416,7 @@ fn Dish.step_and_count_births(edit self, is_counted: fn(Spot) -> Bool) -> Int {
 test "a box doesn't fill up solid when a gap opens it onto bare ground" {
   set_time_limit(120s)
   var dish = with_corner_pen()
-  for square in dish.squares() {
+  for square in squares_of(dish.ground) {
     if dish.ground.is_open(square) and not is_in_corner(square) { dish.wipe(square) }
   }
 
@@ -482,7 +429,7 @@ test "a box doesn't fill up solid when a gap opens it onto bare ground" {
     }
 
     expect born_inside <= 300  // It started with that many.
-    expect dish.squares().count(it => is_in_corner(it) and dish.trail_on(it) < 450) >= 40
+    expect squares_of(dish.ground).count(it => is_in_corner(it) and is_dark(dish, it)) >= 40
   }
 
   expect dish.specks.size == 3 * dish.ground.open_count()
@@ -491,12 +438,12 @@ test "a box doesn't fill up solid when a gap opens it onto bare ground" {
 test "the old part of a dish doesn't wash out when the window grows" {
   set_time_limit(120s)
   var dish = Dish.new(20, 14, 1)
-  old_part = dish.squares()
-  dish.run(200)
+  old_part = squares_of(dish.ground)
+  run(edit dish, 200)
   dish.grow_to(60, 40)
   for _ in 0..3 {
-    dish.run(400)
-    expect old_part.count(it => dish.trail_on(it) < 450) >= old_part.size / 2
+    run(edit dish, 400)
+    expect old_part.count(it => is_dark(dish, it)) >= old_part.size / 2
   }
 
   expect dish.specks.size == 3 * 60 * 40
@@ -521,8 +468,8 @@ test "regrowth never overcrowds a box, whatever its gap and however room is made
   var dish = Dish.new(width, height, seed)
   if loss is not :wiped { dish = Dish.new(right + 2, bottom + 2, seed) }
   dish.temperament = mood
-  box = Set.of(dish.squares().filter(it => left <= it.x < right and top <= it.y < bottom))
-  for square in dish.squares() {
+  box = Set.of(squares_of(dish.ground).filter(it => left <= it.x < right and top <= it.y < bottom))
+  for square in squares_of(dish.ground) {
     if box.has(square) { continue }
     if left - 1 <= square.x <= right and top - 1 <= square.y <= bottom {
       dish.pour_salt(square)
@@ -536,7 +483,7 @@ test "regrowth never overcrowds a box, whatever its gap and however room is made
   for _ in 0..500 {
     // It starts with 3 for each square. At 9, a box is solid but for its edges.
     if dish.step_and_count_births(it => box.has(it)) > 0 {
-      expect dish.specks_where(it => box.has(it)) < 9 * box.size
+      expect specks_where(dish, it => box.has(it)) < 9 * box.size
     }
   }
 }
@@ -546,30 +493,30 @@ test "when the food is moved, the artery moves too" {
   old_flakes = [Spot { x: 11, y: 5 }, Spot { x: 28, y: 5 }]
   (west, east) = (Spot { x: 11, y: 16 }, Spot { x: 28, y: 16 })
   var dish = with_flakes(old_flakes)
-  dish.run(800)
-  before = dish.traffic(200)
+  run(edit dish, 800)
+  before = traffic_over(edit dish, 200)
 
   for flake in old_flakes { dish.wipe(flake) }
   for flake in [west, east] { dish.drop_oat(flake) }
-  dish.run(800)
-  after = dish.traffic(400)
-  expect dish.is_linked(after, west, east)
-  expect busiest(after, 20, 13, 19) > 2 * busiest(before, 20, 13, 19)
-  expect busiest(after, 20, 2, 8) < busiest(before, 20, 2, 8) / 2
+  run(edit dish, 800)
+  after = traffic_over(edit dish, 400)
+  expect is_linked(dish, after, west, east)
+  expect busiest(after, column(20, 13, 19)) > 2 * busiest(before, column(20, 13, 19))
+  expect busiest(after, column(20, 2, 8)) < busiest(before, column(20, 2, 8)) / 2
 }
 
 test "a line that the rim closed stays unbroken when the dish grows" {
   var dish = Dish.new(6, 6, 1)
   end = each(3, 5)  // It meets the right rim, or the corner.
-  for square in dish.squares() {
+  for square in squares_of(dish.ground) {
     if square.y == square.x + end - 5 { dish.pour_salt(square) }
     if square.y < square.x + end - 5 { dish.wipe(square) }
   }
 
   dish.grow_to(10, 10)
-  dish.run(400)
-  expect dish.specks_where(it => it.y < min(it.x + end - 5, end)) == 0
-  expect dish.specks_where(it => it.y >= 6) > 0
+  run(edit dish, 400)
+  expect specks_where(dish, it => it.y < min(it.x + end - 5, end)) == 0
+  expect specks_where(dish, it => it.y >= 6) > 0
 }
 
 test "the mold can't sense a start or an eaten flake" (seed: u32, x: Inner, y: Inner) {
@@ -577,8 +524,8 @@ test "the mold can't sense a start or an eaten flake" (seed: u32, x: Inner, y: I
   marked.mark_start(Spot { x, y })
   marked.drop_oat(Spot { x: 9 - x, y })
   marked.oats.set(Spot { x: 9 - x, y }, 0)
-  bare.run(30)
-  marked.run(30)
+  run(edit bare, 30)
+  run(edit marked, 30)
   expect marked.specks == bare.specks and marked.trail == bare.trail and marked.smell == bare.smell
 }
 
@@ -597,7 +544,7 @@ test "growing again makes eaten flakes whole, and clears the trail and the smell
   set_time_limit(120s)
   var dish = drawn_maze()
   for flake in maze_flakes { dish.oats.set(flake, 200) }  // Whole ones would last for minutes.
-  dish.run(200)
+  run(edit dish, 200)
   expect dish.flake_count() == 0 and dish.layout() == drawn_maze().layout()
   dish.grow_again()
   expect dish.oats == drawn_maze().oats and dish.specks.size == 2448
@@ -611,23 +558,11 @@ test "from a start at its entrance, the mold fills a maze and reaches the far fl
   dish.mark_start(Spot { x: 4, y: 5 })
   dish.grow_again()
   for _ in 0..60 {
-    dish.run(40)
-    if dish.veins().has(maze_flakes[1]) { has_arrived = true }
+    run(edit dish, 40)
+    if veins_of(dish).has(maze_flakes[1]) { has_arrived = true }
   }
 
   expect dish.specks.size == 2448 and has_arrived
-}
-
-// Returns how many of the next minute's six stretches of ten seconds have a vein between two
-// squares.
-fn Dish.times_linked(edit self, from: Spot, to: Spot) -> Int {
-  var count = 0
-  for _ in 0..6 {
-    traffic = @traffic(400)
-    if @is_linked(traffic, from, to) { count += 1 }
-  }
-
-  count
 }
 
 test "in every mood, a cut artery is rebuilt through a gap that's far from it, and lasts" {
@@ -635,12 +570,12 @@ test "in every mood, a cut artery is rebuilt through a gap that's far from it, a
   (west, east) = (Spot { x: 10, y: 18 }, Spot { x: 29, y: 18 })
   var dish = with_flakes([west, east])
   dish.temperament = each(Temperament.all)
-  dish.run(800)
+  run(edit dish, 800)
   for y in 4..22 { dish.pour_salt(Spot { x: 20, y }) }
-  dish.run(1600)
+  run(edit dish, 1600)
   for _ in 0..2 {
-    traffic = dish.traffic(400)
-    expect dish.is_linked(traffic, west, east)
+    traffic = traffic_over(edit dish, 400)
+    expect is_linked(dish, traffic, west, east)
   }
 }
 
@@ -653,11 +588,11 @@ fn times_linked_through_any_gap(mood: Temperament, edit rng: Rng) -> Int {
   (along, across) = (rng.between(7, 10), rng.between(3, 7) * (2 * rng.below(2) - 1))
   (start, end) = (dish.from_middle(-along, across), dish.from_middle(along, across))
   for flake in [start, end] { dish.drop_oat(flake) }
-  dish.run(400)
+  run(edit dish, 400)
 
   first = if across > 0 { -7 } else { -11 }
   for i in first..first + 18 { dish.pour_salt(dish.from_middle(0, i)) }
-  dish.times_linked(start, end)
+  links_for_a_minute(edit dish, start, end).count(is_up => is_up)
 }
 
 test "in every mood, an artery goes through a gap at any side of the dish, most of the time" {
@@ -674,12 +609,12 @@ data Presence { specks: Int = 0, lit: Int = 0 }
 // Lets the mold settle, and then adds what's on the given half of the dish, less what's on the
 // other.
 fn Dish.compare_halves(edit self, half: Set<Spot>, edit excess: Presence) {
-  @run(2000)
+  run(edit self, 2000)
   for _ in 0..20 {
-    @run(40)
-    excess.specks += 2 * @specks_where(it => half.has(it)) - @specks.size
-    for square in @squares() {
-      if @trail_on(square) >= 450 {
+    run(edit self, 40)
+    excess.specks += 2 * specks_where(self, it => half.has(it)) - @specks.size
+    for square in squares_of(@ground) {
+      if not is_dark(self, square) {
         excess.lit += if half.has(square) { 1 } else { -1 }
       }
     }
@@ -690,7 +625,7 @@ test "in every mood, a half that has rows of grains is dimmer, and holds fewer s
   set_time_limit(240s)
   var dish = Dish.new(40, 22, 1), excess = Presence {}
   dish.temperament = each(Temperament.all)
-  half = Set.of(dish.squares().filter(square => square.x >= 20))
+  half = Set.of(squares_of(dish.ground).filter(square => square.x >= 20))
   for square in half {
     if square.x % 3 == 0 and square.y % 3 == 0 { dish.pour_salt(square) }
   }
@@ -706,7 +641,8 @@ test "in every mood, the mold favors the clean half, wherever and however thickl
   for side in (Spot { x: 0, y: 0 }).sides() {
     var dish = Dish.new(40, 22, rng.below(1000))
     dish.temperament = mood
-    var half = dish.squares().filter(it => side.x * (2 * it.x - 39) + side.y * (2 * it.y - 21) > 0)
+    var half =
+      squares_of(dish.ground).filter(it => side.x * (2 * it.x - 39) + side.y * (2 * it.y - 21) > 0)
     rng.shuffle(edit half)
     for grain in half[..rng.between(20, 60)] { dish.pour_salt(grain) }
     dish.compare_halves(Set.of(half), edit excess)
@@ -719,14 +655,14 @@ test "in every mood, a flake among grains is linked to one outside them" {
   set_time_limit(240s)
   var dish = Dish.new(40, 22, 1)
   dish.temperament = each(Temperament.all)
-  for square in dish.squares() {
+  for square in squares_of(dish.ground) {
     if square.x >= 20 and square.x % 3 == 0 and square.y % 3 == 0 { dish.pour_salt(square) }
   }
 
-  dish.run(800)
+  run(edit dish, 800)
   (outside, among) = (Spot { x: 10, y: 10 }, Spot { x: 31, y: 10 })
   for flake in [outside, among] { dish.drop_oat(flake) }
-  dish.run(1200)
-  traffic = dish.traffic(400)
-  expect dish.is_linked(traffic, outside, among)
+  run(edit dish, 1200)
+  traffic = traffic_over(edit dish, 400)
+  expect is_linked(dish, traffic, outside, among)
 }

@@ -1,5 +1,6 @@
 import random
 import ./pens { Pens }
+import ./tests/squares { open_squares_of, squares_of }
 
 const top_left = Spot { x: 0, y: 0 }
 const middle = Spot { x: 1, y: 1 }
@@ -24,10 +25,6 @@ test "one grain can be passed at its corner, but two that touch corners can't" {
   expect not ground.can_pass(top_left, middle) and not ground.can_pass(middle, top_left)
 }
 
-fn Ground.squares(self) -> List<Spot> {
-  List.filled_by(@width() * @height(), i => Spot { x: i % @width(), y: i / @width() })
-}
-
 // Returns the ends of walls on the rim that moves as the ground becomes `after`. This follows the
 // words of NOTES.md, and shares nothing with `grown`.
 fn Ground.ends_of_walls(self, after: Ground) -> List<List<Spot>> {
@@ -40,7 +37,7 @@ fn Ground.ends_of_walls(self, after: Ground) -> List<List<Spot>> {
     for y in reverse 0..@height() { edge.push_unique(Spot { x: @width() - 1, y }) }
   }
 
-  salt = @squares().filter(it => not @is_open(it))
+  salt = squares_of(self).filter(it => not @is_open(it))
   stretches = edge.split_where(it => @is_open(it))
   for i, run in stretches {
     if run.is_empty() or i == 0 or i == stretches.size - 1 { continue }
@@ -71,10 +68,10 @@ fn Ground.possible_lines(self, run: [Spot], after: Ground) -> List<List<Spot>> {
 }
 
 fn Ground.expect_to_grow_into(self, after: Ground) {
-  expect @squares().all(it => after.is_open(it) == @is_open(it))
+  expect squares_of(self).all(it => after.is_open(it) == @is_open(it))
 
   // The new salt is one line from the end of each wall, and no more.
-  var added = after.squares().filter(it => not @has(it) and not after.is_open(it))
+  var added = squares_of(after).filter(it => not @has(it) and not after.is_open(it))
   for run in @ends_of_walls(after) {
     lines = @possible_lines(run, after).filter(line => line.all(it => added.has(it)))
     expect lines.size == 1
@@ -86,7 +83,7 @@ fn Ground.expect_to_grow_into(self, after: Ground) {
   // No two parts have been joined.
   (old_pens, new_pens) = (Pens(self), Pens(after))
   var old_numbers = Map<Int, Int>()
-  for square in @squares().filter(it => @is_open(it)) {
+  for square in open_squares_of(self) {
     number = old_pens.number_at(square)
     expect old_numbers.get_or_insert(new_pens.number_at(square), number) == number
   }
@@ -120,7 +117,7 @@ test "only the ends of walls run on and no parts are joined, as salt is poured b
 ) {
   var floor = Ground.new(size.0, size.1), rng = random.new(seed)
   for (sparseness, right, down) in steps.first_items(5) {
-    for square in floor.squares() {
+    for square in squares_of(floor) {
       if rng.below(sparseness) == 0 { floor.set_salt(square, true) }
     }
 

@@ -1,3 +1,5 @@
+import ./tests/squares { block }
+
 // Returns the squares that a speck could reach from `start`, in any number of moves.
 fn reachable(ground: Ground, squares: [Spot], start: Spot) -> List<Spot> {
   var found: List<Spot> = [start]
@@ -10,7 +12,7 @@ fn reachable(ground: Ground, squares: [Spot], start: Spot) -> List<Spot> {
 
 test "a pen is all that a speck can reach, for every pattern of salt on 4 by 3 squares" {
   set_time_limit(120s)
-  squares = List.filled_by(12, i => Spot { x: i % 4, y: i / 4 })
+  squares = block((0, 0), (3, 2))
   for pattern in 0..1 << 12 {
     var floor = Ground.new(4, 3)
     for i, square in squares { floor.set_salt(square, ((pattern >> i) & 1) == 1) }

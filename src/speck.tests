@@ -1,4 +1,5 @@
 import math { tau }
+import ./tests/squares { squares_of }
 
 const floor = Ground.new(6, 6)
 const turn_angle = Int(Temperament.curious.turn_angle)
@@ -160,10 +161,7 @@ test "facing any way, it turns from a grain on either side, though a trail leads
       salted.set_salt(tip.square(), true)
 
       // The trail is everywhere but under the other feeler, which has to be clear of the grain.
-      for square in 0..36 {
-        trail.fill(Spot { x: square % 6, y: square / 6 }, u16.max_value())
-      }
-
+      for square in squares_of(floor) { trail.fill(square, u16.max_value()) }
       trail.fill(other_tip.square(), 0)
       other_middle = point_toward(at, heading - side * angle, mood.reach / 2)
       if [at, other_middle, other_tip].any(point => squares_around(point).has(tip.square())) {

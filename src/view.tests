@@ -3,6 +3,7 @@ import system { FakeDisk }
 import extra/tui { Frame }
 import ./grid { Spot }
 import ./pens { Pens }
+import ./tests/squares { block }
 
 with Fs, Disk, FileInfo, FileControl = FakeDisk.new()
 
@@ -418,21 +419,11 @@ test "g clears the trail, and keeps the layout, the mood and the pause" {
   expect player.line(22).contains("PAUSED  2,448 specks, {flakes}, restless")
 }
 
-// Returns the squares from one corner to the other.
-fn block(first: (Int, Int), last: (Int, Int)) -> Set<Spot> {
-  var squares = Set<Spot>()
-  for y in first.1..=last.1 {
-    for x in first.0..=last.0 { squares.add(Spot { x, y }) }
-  }
-
-  squares
-}
-
 // Checks that there are none anywhere else, too.
-fn Player.expect_three_specks_on(self, squares: Set<Spot>) {
+fn Player.expect_three_specks_on(self, squares: [Spot]) {
   var counts = Map<Spot, Int>()
   for speck in @app.dish.specks { counts.increment(speck.at.square()) }
-  expect counts == Map.of(squares.keys(), square => (square, 3))
+  expect counts == Map.of(squares, square => (square, 3))
 }
 
 test "g puts the mold around the start, or everywhere once that's salted" {
@@ -483,7 +474,7 @@ test "a square that's in two patches gets its specks once, however often g is pr
   for _ in 0..2 {
     player.press("g")
     expect player.line(22).contains("114 specks")
-    player.expect_three_specks_on(block((8, 8), (12, 12)).union(block((10, 9), (14, 13))))
+    player.expect_three_specks_on(block((8, 8), (12, 12)) + block((10, 9), (14, 13)))
   }
 
   for (x, y) in starts { player.press_at(x, y, "w") }
@@ -501,7 +492,7 @@ test "a patch covers a flake but not salt, and isn't saved" {
   io.remove("garden-1.txt")
   player.press("gv")
   expect player.line(22).contains("72 specks") and player.app.dish.oats.at(flake) == 120_000
-  player.expect_three_specks_on(block((18, 9), (22, 13)).difference(Set.of([grain])))
+  player.expect_three_specks_on(block((18, 9), (22, 13)).filter(square => square != grain))
   expect io.read_text("garden-1.txt") == before and before.count("*") == 1
 }
 
@@ -625,7 +616,7 @@ test "a patch stops at a wall, unless there's a way around it inside the patch" 
     (Set.of([by_wall, Spot { x: 38, y: 20 }]), block((12, 0), (12, 21)), 93),
     (Set.of([middle]), block((21, 10), (21, 12)), 66),
     (Set.of([middle]), block((21, 9), (21, 13)), 45),
-    (Set.of([middle]), Set.of(middle.sides()), 3),
+    (Set.of([middle]), copy middle.sides()[..], 3),
   )
 
   var player = Player.paused()
@@ -639,8 +630,8 @@ test "a patch goes around a wall but never over it, even if the far side has a s
   (text, squares) = each(
     ("*#....\n.#....", block((0, 0), (0, 1))),
     ("*#....\n#.....", block((0, 0), (0, 0))),
-    ("*#....\n......", block((0, 0), (2, 1)).difference(block((1, 0), (1, 0)))),
-    ("*#...*\n.#....", block((0, 0), (0, 1)).union(block((3, 0), (5, 1)))),
+    ("*#....\n......", block((0, 0), (2, 1)).filter(it => it != Spot { x: 1, y: 0 })),
+    ("*#...*\n.#....", block((0, 0), (0, 1)) + block((3, 0), (5, 1))),
   )
 
   io.save("wall.txt", text)
