@@ -1,53 +1,22 @@
 #!/usr/bin/env python3
 """Opens and saves layouts with the built program on a real disk, where its limits are enforced."""
 import contextlib
-import fcntl
 import os
 import pathlib
-import pty
-import select
 import shutil
-import struct
 import subprocess
 import tempfile
-import termios
 import threading
-import time
 
-PROGRAM = os.path.abspath(os.environ["PROGRAM"])
+from terminal import PROGRAM, Terminal
 
 
 @contextlib.contextmanager
 def garden(folder, name, pass_fds=()):
-    """Opens a file, or none, at 80 by 24. Gives a function that presses keys and waits for a text."""
-    keyboard, terminal = pty.openpty()
-    fcntl.ioctl(terminal, termios.TIOCSWINSZ, struct.pack("4H", 24, 80, 0, 0))
-    program = subprocess.Popen(
-        [PROGRAM, name] if name else [PROGRAM],
-        cwd=folder,
-        stdin=terminal,
-        stdout=terminal,
-        env={"TERM": "xterm"},
-        pass_fds=pass_fds,
-    )
-    os.close(terminal)
-
-    def press(keys, text):
-        os.write(keyboard, keys)
-        deadline = time.monotonic() + 20
-        drawn = b""
-        while text not in drawn:
-            assert time.monotonic() < deadline, f"{keys} didn't show {text}, but {drawn[-300:]}"
-            if select.select([keyboard], [], [], 0.05)[0]:
-                drawn += os.read(keyboard, 1 << 16)
-
-    try:
-        press(b"" if name else b" ", b"PAUSED")
-        yield press
-    finally:
-        program.kill()
-        program.wait()
-        os.close(keyboard)
+    """Opens a file at 80 by 24. Gives a function that presses keys and waits for a text."""
+    with Terminal(name, cwd=folder, pass_fds=pass_fds) as terminal:
+        terminal.watch(20, b"PAUSED")
+        yield terminal.press
 
 
 with tempfile.TemporaryDirectory() as temporary:
@@ -161,8 +130,9 @@ with folder_with_maze() as (top, maze):
     assert refused.stderr.splitlines()[1:] == [b"slime: can't open garden-1.txt: access is denied"]
 
 # A garden with no file doesn't find its folder once that's been removed and made again.
-with tempfile.TemporaryDirectory() as top, garden(top, None) as press:
+with tempfile.TemporaryDirectory() as top, Terminal(cwd=top) as terminal:
+    terminal.press(b" ", b"PAUSED")
     os.rmdir(top)
     os.mkdir(top)
-    press(b"v", b"Couldn't save ./garden-1.txt: no such file or folder")
+    terminal.press(b"v", b"Couldn't save ./garden-1.txt: no such file or folder")
     assert os.listdir(top) == []
