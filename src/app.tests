@@ -145,10 +145,10 @@ test "growing again keeps the layout, and puts specks around the starts or else 
   actions: List<Action>,
 ) {
   var app = after(actions)
-  before = app.dish.layout()
+  before = app.dish.layout
   app.tick()
   app.apply(:grow_again)
-  expect app.dish.layout() == before
+  expect app.dish.layout == before
 
   starts = open_squares_of(app.dish.ground).filter(square => before.at(square) is :start)
   var seeded = if starts.is_empty() {

@@ -7,7 +7,7 @@ fn laid_out(arrangement: Arrangement, width: Size, height: Size, seed: Int = 1) 
 test "in a usual terminal, each has its flakes, and only the maze has salt" {
   dishes = Arrangement.all.map(arrangement => laid_out(arrangement, 40, 22))
   expect dishes.map(dish => dish.flake_count()) == [8, 9, 8, 0]
-  expect dishes.map(dish => dish.layout().rows.sum(row => row.count(item => item is :flake)))
+  expect dishes.map(dish => dish.layout.rows.sum(row => row.count(item => item is :flake)))
     == [8, 9, 8, 0]
   expect dishes.map(dish => 40 * 22 - dish.ground.open_count()) == [0, 0, 3 * 14, 0]
 }

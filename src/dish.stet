@@ -24,19 +24,10 @@ const flake_smell = 20_000
 pub const bites_per_flake = 120_000
 pub type Bites = Int where 0 <= it <= bites_per_flake
 
-// What was put on a square, other than salt. A flake's mark stays once it's eaten.
-type Mark = nothing | flake | start
-
-table mark_for(item: Item) -> Mark {
-  :nothing or :salt => :nothing
-  :flake            => :flake
-  :start            => :start
-}
-
 pub type Dish {
-  pub readonly ground: Ground,
+  pub readonly layout: Layout,     // A flake stays in this once it's eaten.
+  pub readonly ground: Ground,     // The layout's salt, which is all of it that a speck can feel.
   pub readonly oats: Grid<Bites>,  // What's left of the flake on each square.
-  marks: Grid<Mark>,
   pub readonly trail: Field,
   smell: Field,
   pub readonly specks: List<Speck>,
@@ -47,15 +38,15 @@ pub type Dish {
   claim every speck in @specks { @ground.is_open(speck.at.square()) }
   claim @oats.width == @ground.width() and @oats.height() == @ground.height()
   claim @trail.covers(@ground) and @smell.covers(@ground)
-  claim @marks.width == @ground.width() and @marks.height() == @ground.height()
+  claim @layout.width == @ground.width() and @layout.height() == @ground.height()
 
-  // No mark is hidden under salt, and all that the mold can eat is in the layout.
+  // The layout has just the ground's salt, and all that the mold can eat is in the layout.
   claim every square: Spot {
-    if @ground.is_salted(square) { @marks.at(square) is :nothing }
+    if @ground.has(square) { (@layout.at(square) is :salt) == @ground.is_salted(square) }
   }
 
   claim every square: Spot {
-    if @ground.has(square) and @oats.at(square) > 0 { @marks.at(square) is :flake }
+    if @ground.has(square) and @oats.at(square) > 0 { @layout.at(square) is :flake }
   }
 
 // Returns a dish of this many squares, with an even haze of specks.
@@ -74,9 +65,9 @@ pub fn Dish.from_layout(items: Layout, seed: Int) -> Dish {
   (width, height) = (items.width, items.height())
   floor = Ground.with_salt(grid.made_by(width, height, square => items.at(square) is :salt))
   Dish {
+    layout: items,
     ground: floor,
     oats: grid.filled(width, height, Bites(0)),
-    marks: grid.made_by(width, height, square => mark_for(items.at(square))),
     trail: Field.new(floor),
     smell: Field.new(floor),
     specks: [],
@@ -84,32 +75,14 @@ pub fn Dish.from_layout(items: Layout, seed: Int) -> Dish {
   }
 }
 
-pub fn Dish.item_at(self, square: Spot) -> Item {
-  match @marks.at(square) {
-    :nothing => if @ground.is_open(square) { :nothing } else { :salt }
-    :flake => :flake
-    :start => :start
-  }
-}
-
-pub fn Dish.layout(self) -> Layout {
-  claim @has_layout(result)
-
-  grid.made_by(@ground.width(), @ground.height(), square => @item_at(square))
-}
-
 pub spec fn Dish.has_layout(self, items: Layout) -> Bool {
-  items.width == @ground.width() and items.height() == @ground.height() and every square: Spot {
-    if items.has(square) {
-      (items.at(square) is :salt) == @ground.is_salted(square)
-        and (items.at(square) is :flake) == (@marks.at(square) is :flake)
-        and (items.at(square) is :start) == (@marks.at(square) is :start)
-    }
+  items.width == @layout.width and items.height() == @layout.height() and every square: Spot {
+    if items.has(square) { items.at(square) == @layout.at(square) }
   }
 }
 
 pub spec fn Dish.has_layout_of(self, other: Dish) -> Bool {
-  @ground == other.ground and @marks == other.marks
+  @ground == other.ground and @layout == other.layout
 }
 
 // Returns whether no speck, trail or smell has been added or moved since `before`.
@@ -119,11 +92,11 @@ pub spec fn Dish.adds_nothing_to(self, before: Dish) -> Bool {
     and every speck: Speck { @specks.count_of(speck) <= before.specks.count_of(speck) }
 }
 
-// Returns whether a square has the same salt, oats, mark, trail, smell and specks in both.
+// Returns whether a square has the same salt, oats, item, trail, smell and specks in both.
 pub spec fn Dish.matches_at(self, other: Dish, square: Spot) -> Bool {
   @ground.is_open(square) == other.ground.is_open(square)
     and @oats.matches_at(other.oats, square)
-    and @marks.matches_at(other.marks, square)
+    and @layout.matches_at(other.layout, square)
     and (every cell: Spot {
       if field.square_of(cell) == square {
         @trail.levels.matches_at(other.trail.levels, cell)
@@ -144,8 +117,12 @@ pub fn Dish.grow_to(edit self, width: Size, height: Size) {
   }
 
   @ground = @ground.grown(width, height)
+  @layout = grid.made_by(@ground.width(), @ground.height(), square => {
+    if @layout.has(square) { return @layout.at(square) }
+    if @ground.is_open(square) { Item.nothing } else { Item.salt }
+  })
+
   @oats = @oats.padded(@ground.width(), @ground.height(), 0)
-  @marks = @marks.padded(@ground.width(), @ground.height(), :nothing)
   @trail = @trail.padded(@ground)
   @smell = @smell.padded(@ground)
 }
@@ -154,14 +131,14 @@ pub fn Dish.grow_to(edit self, width: Size, height: Size) {
 pub fn Dish.drop_oat(edit self, square: Spot) {
   if not @ground.is_open(square) { return }
   @oats.set(square, bites_per_flake)
-  @marks.set(square, :flake)
+  @layout.set(square, :flake)
 }
 
 // Marks a square as a start, in place of any flake. It does nothing on salt either.
 pub fn Dish.mark_start(edit self, square: Spot) {
   if not @ground.is_open(square) { return }
   @oats.set(square, 0)
-  @marks.set(square, :start)
+  @layout.set(square, :start)
 }
 
 pub fn Dish.flake_count(self) -> Int { @oats.rows.sum(row => row.count(bites => bites > 0)) }
@@ -176,7 +153,7 @@ pub fn Dish.wipe(edit self, square: Spot) {
 
   @specks.retain(speck => speck.at.square() != square)
   @oats.set(square, 0)
-  @marks.set(square, :nothing)
+  @layout.set(square, :nothing)
   @trail.fill(square, 0)
   @smell.fill(square, 0)
   @ground.set_salt(square, false)
@@ -193,6 +170,7 @@ pub fn Dish.pour_salt(edit self, square: Spot) {
   claim @adds_nothing_to(old self)
 
   @wipe(square)
+  @layout.set(square, :salt)
   @ground.set_salt(square, true)
 }
 
@@ -211,7 +189,7 @@ spec fn Dish.has_no_food(self, squares: Set<Spot>) -> Bool {
 }
 
 spec fn Dish.is_start(self, square: Spot) -> Bool {
-  @marks.has(square) and @marks.at(square) is :start
+  @layout.has(square) and @layout.at(square) is :start
 }
 
 spec fn count_on(square: Spot, specks: [Speck]) -> Int {
@@ -268,7 +246,7 @@ fn Dish.first_squares(self) -> Grid<Bool> {
     }
   }
 
-  starts = @marks.spots_where(mark => mark is :start)
+  starts = @layout.spots_where(item => item is :start)
   if not starts.is_empty() { return patches.around(starts, @ground) }
   grid.made_by(@ground.width(), @ground.height(), square => @ground.is_open(square))
 }
@@ -280,7 +258,7 @@ pub fn Dish.grow_again(edit self) {
   claim every squares: Set<Spot> { @trail.is_clean(squares) and @smell.is_clean(squares) }
   claim every square: Spot {
     if @ground.has(square) {
-      @oats.at(square) == if @item_at(square) is :flake { bites_per_flake } else { 0 }
+      @oats.at(square) == if @layout.at(square) is :flake { bites_per_flake } else { 0 }
     }
   }
 
@@ -289,7 +267,7 @@ pub fn Dish.grow_again(edit self) {
 
   (width, height) = (@ground.width(), @ground.height())
   @oats = grid.made_by(width, height, square => {
-    Bites(if @marks.at(square) is :flake { bites_per_flake } else { 0 })
+    Bites(if @layout.at(square) is :flake { bites_per_flake } else { 0 })
   })
 
   @trail = Field.new(@ground)

@@ -57,7 +57,7 @@ test "growing again makes eaten flakes whole, and clears the trail and the smell
   var dish = drawn_maze()
   for flake in maze_flakes { drop_crumb(edit dish, flake, 200) }
   run(edit dish, 200)
-  expect dish.flake_count() == 0 and dish.layout() == drawn_maze().layout()
+  expect dish.flake_count() == 0 and dish.layout == drawn_maze().layout
   dish.grow_again()
   expect dish.oats == drawn_maze().oats and dish.specks.size == 2448
   expect dish.trail == drawn_maze().trail and dish.smell == drawn_maze().smell

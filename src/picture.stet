@@ -63,7 +63,7 @@ data Mark { text: Str, style: Style }
 
 fn mark_on(dish: Dish, square: Spot, palette: Palette) -> Mark? {
   bites = dish.oats.at(square)
-  match dish.item_at(square) {
+  match dish.layout.at(square) {
     :nothing => none
     :salt => Mark { text: "::", style: palette.salt }
     :flake if bites > 0 => Mark { text: flake_text(bites), style: palette.flake }

@@ -137,7 +137,7 @@ fn press(edit app: App, key: Key, mods: Mods, screen: (Int, Int)) -> Bool {
 }
 
 fn save(edit app: App) {
-  saved = storage.save(app.dish.layout(), app.file) catch e {
+  saved = storage.save(app.dish.layout, app.file) catch e {
     app.notice = match e {
       layout.Refusal(refusal) => "Couldn't save: {refusal.message()}"
       io.Error(error) => "Couldn't save {error.unquoted()}"

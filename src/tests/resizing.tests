@@ -22,8 +22,7 @@ test "a larger window keeps the starts and the flakes, and adds none" {
   var player = Player.paused((4, 3))
   player.press("iho")
   player.resize((6, 4))
-  expect player.app.dish.layout().rows
-    == [[:flake, :start, :nothing], [:nothing, :nothing, :nothing]]
+  expect player.app.dish.layout.rows == [[:flake, :start, :nothing], [:nothing, :nothing, :nothing]]
 }
 
 test "lone grains on the rim stay as they are in a larger window" {

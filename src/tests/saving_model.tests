@@ -81,7 +81,7 @@ test "whatever happens in the folder, v replaces only what that garden last read
           else => "garden-{number}.txt"
         }
 
-        text = layout.encode(players[garden].app.dish.layout()).utf8_lossy()
+        text = layout.encode(players[garden].app.dish.layout).utf8_lossy()
         expected[name] = :file(text)
         owned[garden] = (name, text)
         players[garden].press("v")

@@ -30,7 +30,7 @@ test "g ends a line, and keeps the cursor and the whole dish in a smaller window
   player.press("ld")
   before = player.app
   player.press("g")
-  expect player.app.dish.layout() == before.dish.layout()
+  expect player.app.dish.layout == before.dish.layout
   expect player.app.cursor == before.cursor and not player.app.is_drawing_line
 }
 
