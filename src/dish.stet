@@ -7,7 +7,7 @@ import ./field { Field, Seepage }
 import ./grid { Grid, Spot }
 import ./ground { Ground }
 import ./layout { Item, Layout }
-import ./patches
+import ./sowing
 import ./speck { Speck, Temperament, strongest_trail }
 
 // While the dish is short of specks, each tries to split about this often. Most are in a vein, and
@@ -188,71 +188,13 @@ spec fn Dish.has_no_food(self, squares: Set<Spot>) -> Bool {
   @has_no_oats(squares) and @smell.is_clean(squares)
 }
 
-spec fn Dish.is_start(self, square: Spot) -> Bool {
-  @layout.has(square) and @layout.at(square) is :start
-}
-
-spec fn count_on(square: Spot, specks: [Speck]) -> Int {
-  specks.count(speck => speck.at.square() == square)
-}
-
-// Returns whether every speck is in a start's patch and a pen with no start has no mold, if there
-// are any starts.
-spec fn Dish.has_mold_only_by_starts(self) -> Bool {
-  if any start: Spot { @is_start(start) } {
-    (every speck in @specks {
-      any start: Spot {
-        @is_start(start) and patches.is_in_patch(speck.at.square(), start, @ground)
-      }
-    })
-      and every pen: Set<Spot> {
-        if @ground.is_pen(pen) and (every square in pen { not @is_start(square) }) {
-          @has_no_mold(pen)
-        }
-      }
-  }
-}
-
 // This is what holds once the mold has been put down, and before any time has passed.
 pub spec fn Dish.has_new_mold(self) -> Bool {
-  @has_mold_only_by_starts()
-    and (every squares: Set<Spot> { @trail.is_clean(squares) })
-    and every square: Spot {
-      count_on(square, @specks) <= 3 and if @is_start(square) { count_on(square, @specks) == 3 }
-    }
+  sowing.is_sown(@specks, @layout, @ground)
+    and every squares: Set<Spot> { @trail.is_clean(squares) }
 }
 
-// Returns whether each square gets specks when the mold is put down.
-fn Dish.first_squares(self) -> Grid<Bool> {
-  claim every square: Spot {
-    if result.has(square) and result.at(square) { @ground.is_open(square) }
-  }
-
-  claim every start: Spot {
-    if @is_start(start) { result.has(start) and result.at(start) }
-  }
-
-  claim every first: Spot, square: Spot {
-    if @is_start(first) and result.has(square) and result.at(square) {
-      any start: Spot {
-        @is_start(start) and patches.is_in_patch(square, start, @ground)
-      }
-    }
-  }
-
-  claim every first: Spot, square: Spot, pen: Set<Spot> {
-    if @is_start(first) and @ground.is_pen(pen) and pen.has(square) and result.at(square) {
-      any start in pen { @is_start(start) }
-    }
-  }
-
-  starts = @layout.spots_where(item => item is :start)
-  if not starts.is_empty() { return patches.around(starts, @ground) }
-  grid.made_by(@ground.width(), @ground.height(), square => @ground.is_open(square))
-}
-
-// Clears the mold and the smell, makes every flake whole, and puts down new specks in a patch
-// around each start. If there are no starts, it puts them on every open square.
+// Clears the mold and the smell, makes every flake whole, and puts down new specks.
 pub fn Dish.grow_again(edit self) {
   claim @has_layout_of(old self) and @temperament == old @temperament
   claim every squares: Set<Spot> { @trail.is_clean(squares) and @smell.is_clean(squares) }
@@ -262,7 +204,6 @@ pub fn Dish.grow_again(edit self) {
     }
   }
 
-  // So a pen with no start has no mold, and `keeps_pens_of` says that time brings it none.
   claim @has_new_mold()
 
   (width, height) = (@ground.width(), @ground.height())
@@ -272,41 +213,7 @@ pub fn Dish.grow_again(edit self) {
 
   @trail = Field.new(@ground)
   @smell = Field.new(@ground)
-  @specks = new_specks(@first_squares(), edit @rng)
-}
-
-fn new_specks(gets_mold: Grid<Bool>, edit rng: Rng) -> List<Speck> {
-  claim every speck in result {
-    gets_mold.has(speck.at.square()) and gets_mold.at(speck.at.square())
-  }
-
-  claim every square: Spot {
-    count_on(square, result) == if gets_mold.has(square) and gets_mold.at(square) { 3 } else { 0 }
-  }
-
-  var specks = List<Speck>()
-  for y in 0..gets_mold.height() {
-    for x in 0..gets_mold.width {
-      invariant is_sown_up_to(Spot { x, y }, gets_mold, specks)
-
-      square = Spot { x, y }
-      if not gets_mold.at(square) { continue }
-      spec before = specks
-      for done in 0..specks_per_square {
-        invariant every other: Spot {
-          count_on(other, specks)
-            == count_on(other, before) + if other == square { done } else { 0 }
-        }
-
-        specks.push(Speck.new(square, edit rng))
-      }
-    }
-  }
-
-  // Specks move in this order, which shouldn't favor any direction.
-  rng.shuffle(edit specks)
-  prove every speck in specks { count_on(speck.at.square(), specks) > 0 }
-  specks
+  @specks = sowing.first_specks(@layout, @ground, edit @rng)
 }
 
 // Returns whether every speck in `before` is still there, on the same side of the pen's line, and

@@ -17,12 +17,3 @@ spec fn is_scented_up_to(end: Spot, oats: Grid<Bites>, before: Field, after: Fie
       }
   }
 }
-
-// This is what `new_specks` claims, for the squares that come before `end` in reading order.
-spec fn is_sown_up_to(end: Spot, gets_mold: Grid<Bool>, specks: [Speck]) -> Bool {
-  every square: Spot {
-    is_done = square.y < end.y or (square.y == end.y and square.x < end.x)
-    count_on(square, specks)
-      == if is_done and gets_mold.has(square) and gets_mold.at(square) { 3 } else { 0 }
-  }
-}

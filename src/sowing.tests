@@ -19,5 +19,6 @@ test "the patches have every square that a speck could reach from a start, witho
   picked = Set.of(picks.first_items(4).map(pick => Spot { x: pick % 7, y: pick / 7 % 6 }))
   starts = picked.keys().filter(square => floor.is_open(square))
   expected = starts.flat_map(start => reachable(start, floor))
-  expect Set.of(around(starts, floor).spots_where(gets_mold => gets_mold)) == Set.of(expected)
+  expect Set.of(patches_around(starts, floor).spots_where(gets_mold => gets_mold))
+    == Set.of(expected)
 }
