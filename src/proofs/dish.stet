@@ -1,4 +1,4 @@
-// Steps on the way to the claims in dish.stet.
+// Steps on the way to the claims in dish/time.stet.
 part of dish
 
 // This is `is_scented_by`, for the flakes that come before `end` in reading order.
