@@ -1,10 +1,23 @@
-// What keys do, pressed as a terminal sends them.
+// What keys do. Most of these press them as a terminal sends them.
 import io
 import system { FakeDisk }
 import ./grid { Spot }
 import ./view { Player, whole_help }
 
 with Fs, Disk, FileInfo, FileControl = FakeDisk.new()
+
+test "Ctrl passes every key on, and Alt or Super leaves only q and ? their jobs" {
+  for mods in Mods.all {
+    keys: List<Key> = [:char('Q'), :char('?'), :char('v'), :char('o'), :left]
+    commands = keys.map(key => command_for(key, mods))
+    expect commands == match mods {
+      :plain => [:quit, :toggle_help, :save, :act(:drop_oat), :act(:move(-1, 0))]
+      :shift => [:quit, :toggle_help, :save, :act(:drop_oat), :act(:move_far(-1, 0))]
+      _ if mods.has_ctrl => List.filled(5, Command.pass_on)
+      else => [:quit, :toggle_help, :no_job, :no_job, :no_job]
+    }
+  }
+}
 
 test "q quits" {
   var player = Player.new()

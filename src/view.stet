@@ -101,8 +101,8 @@ pub fn show(edit app: App, screen: (Int, Int), palette: Palette) {
   }
 }
 
-// Returns whether the key was taken, which Ctrl-C and its like aren't. Any other key closes the
-// help and then does its usual job, unless it scrolls a help that doesn't fit.
+// Carries out a key's command, and returns whether the key was taken. One that's taken closes the
+// help first, unless it scrolls that.
 fn press(edit app: App, key: Key, mods: Mods, screen: (Int, Int)) -> Bool {
   claim if key is not :char('w' | 'W' | 'r' | 'R') {
     app.dish.ground.keeps_lines_of(old app.dish.ground)
@@ -122,17 +122,22 @@ fn press(edit app: App, key: Key, mods: Mods, screen: (Int, Int)) -> Bool {
       and app.is_drawing_line == old app.is_drawing_line
   }
 
-  if app.is_showing_help and keys.scroll_for(key, mods) is some(rows) and not help_fits(screen) {
+  command = keys.command_for(key, mods, app.is_showing_help and not help_fits(screen))
+  if command is :scroll_help(rows) {
     ui.scroll_by("help text", rows)
     return true
   }
 
   app.notice = none
-  if mods.has_ctrl { return false }
-  app.is_showing_help = key == :char('?') and not app.is_showing_help
-  if key is :char('q' | 'Q') { ui.quit() }
-  if key is :char('v' | 'V') and mods is :plain | :shift { save(edit app) }
-  if keys.action_for(key, mods) is some(action) { app.apply(action) }
+  if command is :pass_on { return false }
+  app.is_showing_help = command is :toggle_help and not app.is_showing_help
+  match command {
+    :act(action) => app.apply(action)
+    :save => save(edit app)
+    :quit => ui.quit()
+    :toggle_help | :scroll_help(_) | :no_job | :pass_on => {}
+  }
+
   true
 }
 
