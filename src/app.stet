@@ -52,7 +52,7 @@ pub type App {
   claim @dish.ground.has(@cursor)
   claim if @is_drawing_line { not @dish.ground.is_open(@cursor) }
 
-  // Only a wipe or a new start opens a line of salt. `apply` says which actions those are.
+  // Only a wipe or starting over opens a line of salt. `apply` says which actions those are.
   claim every method except [apply, wipe, start_over] {
     @dish.ground.keeps_lines_of(old @dish.ground)
   }
@@ -80,7 +80,8 @@ pub fn App.new(room: Room, arrangement: Arrangement, seed: Int) -> App {
 
   var seeds = random.new(seed)
   dish = new_dish(room, arrangement, edit seeds)
-  App { dish, arrangement, cursor: middle_of(room), room, first_area: room.area(), seeds }
+  cursor = middle_of(dish)
+  App { dish, arrangement, cursor, room, first_area: room.area(), seeds }
 }
 
 // The dish grows before the mold is put down, so that a layout with no starts has mold all over.
@@ -98,13 +99,17 @@ pub fn App.opened(room: Room, items: Layout, file: OwnFile?, seed: Int) -> App {
   first_area = items.width * items.height()
   grow_to_fill(edit dish, first_area, room)
   dish.grow_again()
-  cursor = middle_of(Room { width: dish.ground.width(), height: dish.ground.height() })
+  cursor = middle_of(dish)
 
   // The scattered oats come after the bare dish.
   App { dish, arrangement: :bare, cursor, is_paused: true, file, room, first_area, seeds }
 }
 
-fn middle_of(room: Room) -> Spot { Spot { x: room.width / 2, y: room.height / 2 } }
+fn middle_of(dish: Dish) -> Spot {
+  require dish.ground.width() >= 1 and dish.ground.height() >= 1
+
+  Spot { x: dish.ground.width() / 2, y: dish.ground.height() / 2 }
+}
 
 fn new_dish(room: Room, arrangement: Arrangement, edit seeds: Rng) -> Dish {
   claim result.ground.width() == room.width and result.ground.height() == room.height
@@ -115,7 +120,7 @@ fn new_dish(room: Room, arrangement: Arrangement, edit seeds: Rng) -> Dish {
 }
 
 // The dish grows to fill a larger window. It keeps its size in a smaller one, so that nothing is
-// lost, until the next start.
+// lost, until the garden is started over.
 pub fn App.fit(edit self, room: Room) {
   claim @dish.ground.adds_only_thin_lines_to(old @dish.ground)
   claim every square: Spot {
@@ -283,6 +288,6 @@ fn App.start_over(edit self) {
   @dish.temperament = temperament
   @first_area = @room.area()
   @file = none
-  @cursor = middle_of(@room)
+  @cursor = middle_of(@dish)
   @is_drawing_line = false
 }

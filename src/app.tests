@@ -118,7 +118,7 @@ test "any actions work in any dish, however small" (
 type Event = act(Action) | resize(Extra, Extra)
 type Extra = Int where -3 <= it <= 4
 
-test "no key but a wipe or a new start, and no resizing, joins the two sides of a line" (
+test "no key but a wipe or starting over, and no resizing, joins the two sides of a line" (
   events: List<Event>,
 ) {
   // The line runs from the right rim to the bottom one, which are those that move.

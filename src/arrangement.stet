@@ -1,5 +1,5 @@
-// What's in a dish when it starts. These only place oats and salt, and the mold finds its own
-// routes.
+// The arrangements that starting over goes through. These only place oats and salt, and the mold
+// finds its own routes.
 import math { tau }
 import random { Rng }
 import ./dish { Dish }

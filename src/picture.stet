@@ -59,16 +59,16 @@ fn flake_text(bites: Bites) -> Str {
 }
 
 // What's drawn in place of the mold on a square.
-data Mark { text: Str, style: Style }
+data Glyph { text: Str, style: Style }
 
-fn mark_on(dish: Dish, square: Spot, palette: Palette) -> Mark? {
+fn glyph_on(dish: Dish, square: Spot, palette: Palette) -> Glyph? {
   bites = dish.oats.at(square)
   match dish.layout.at(square) {
     :nothing => none
-    :salt => Mark { text: "::", style: palette.salt }
-    :flake if bites > 0 => Mark { text: flake_text(bites), style: palette.flake }
-    :flake => Mark { text: "..", style: palette.eaten_flake }
-    :start => Mark { text: "**", style: palette.start }
+    :salt => Glyph { text: "::", style: palette.salt }
+    :flake if bites > 0 => Glyph { text: flake_text(bites), style: palette.flake }
+    :flake => Glyph { text: "..", style: palette.eaten_flake }
+    :start => Glyph { text: "**", style: palette.start }
   }
 }
 
@@ -89,11 +89,11 @@ pub fn draw(edit frame: Frame, dish: Dish, cursor: Spot, palette: Palette) {
   for y in 0..height {
     for x in 0..width {
       (square, column) = (top_left.moved(x, y), x * columns_per_square)
-      mark = mark_on(dish, square, palette)
+      glyph = glyph_on(dish, square, palette)
       if square == cursor {
-        // A mark shows through the cursor, so that a key is seen to have worked.
-        frame.put(column, y, mark?.text else "[]", palette.cursor)
-      } else if mark is some(shown) {
+        // A glyph shows through the cursor, so that a key is seen to have worked.
+        frame.put(column, y, glyph?.text else "[]", palette.cursor)
+      } else if glyph is some(shown) {
         frame.put(column, y, shown.text, shown.style)
       } else {
         corner = field.first_cell_of(square)

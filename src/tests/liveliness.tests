@@ -72,25 +72,25 @@ test "the dish stays lively after its last flake is eaten" {
   dish.expect_to_stay_lively(3)
 }
 
-fn expect_layout_to_stay_lively(layout: Arrangement, seed: Int) {
+fn expect_arrangement_to_stay_lively(arrangement: Arrangement, seed: Int) {
   var dish = shaped_for(each(Temperament.all), seed), rng = random.new(seed)
-  layout.lay_out(edit dish, edit rng)
+  arrangement.lay_out(edit dish, edit rng)
   dish.expect_to_stay_lively(4)
 }
 
 test "scattered oats stay lively, in every mood" {
   set_time_limit(120s)
-  expect_layout_to_stay_lively(:scatter, 10)
+  expect_arrangement_to_stay_lively(:scatter, 10)
 }
 
 test "the ring stays lively, in every mood" {
   set_time_limit(120s)
-  expect_layout_to_stay_lively(:ring, 20)
+  expect_arrangement_to_stay_lively(:ring, 20)
 }
 
 test "the maze stays lively, in every mood" {
   set_time_limit(120s)
-  expect_layout_to_stay_lively(:maze, 30)
+  expect_arrangement_to_stay_lively(:maze, 30)
 }
 
 test "a dish that's split by a diagonal line and strewn with salt stays lively, in every mood" {
