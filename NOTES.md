@@ -66,11 +66,9 @@ None.
     starts from the run's first square, going right along the bottom and then up. From the corner
     it goes down.
   - All other new ground is open, even where that leaves it sealed off from the mold.
-- A dish keeps its size if it would have gained over 75,000 squares more than the window shows.
-  That counts all that it has gained since it was opened or `r` made it.
 - A smaller window shows the part around the cursor, until `r` fits a new dish to it.
 - The help opens at its top each time. The keys that scroll it do nothing else, and only scroll it
   while it doesn't all fit. `J`, `K`, `2`, `8` and an arrow with Shift never do. A key that doesn't
   scroll the help closes it and does its usual job, apart from those in README.md's limits.
-- Shift makes a move long, and changes no other key. With Alt, only `q` and `?` do their jobs.
+- Shift changes no key but a move. With Alt, only `q` and `?` do their jobs.
 - It exits with 0 after `q`, 130 after Ctrl-C, and 1 if there's no terminal or the file is refused.
