@@ -28,4 +28,5 @@ fn Speck.flee(edit self) {
 
 fn Speck.is_fleeing(self) -> Bool { @fleeing > 0 }
 
+// Any meal ends a flight.
 fn Speck.stop_fleeing(edit self) { @fleeing = 0 }
